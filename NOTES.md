@@ -1,0 +1,14 @@
+# Notes
+
+## Open questions
+- **Does "whole number" include negatives?** Taken as yes. A negative quantity is labeled as its magnitude with a minus sign. For other wording, as in "in 3 hours", a caller keeps a second ladder.
+- **May a column show a thousand thousands?** One rung for a whole column can't also keep each value under the next threshold, so a column may show "1200K" and "1240K". Rule 1 is about single labels.
+- **What if the table itself would make a larger quantity look smaller,** as when "99 days" is followed by "3 months"? It's refused when the ladder is built, since any repair would show a number that the table didn't ask for.
+
+## Rules that always hold
+1. I never see a thousand thousands: a value that rounds up to the next threshold uses the next rung, and no other value does so early.
+2. A larger quantity never displays as a smaller one.
+3. The range that I'm given holds exactly the quantities that get that label from that rung, so I redraw neither late nor for nothing.
+4. The number that I see is my quantity, divided and rounded as its rung says. One that spilled over is shown as the threshold that it reached.
+5. A column uses one rung, and if any rung that it may use keeps its different values apart, they're kept apart.
+6. Once my table is accepted, every Int gets a label, with no overflow or panic.
