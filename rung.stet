@@ -1,0 +1,81 @@
+// One row of the user's table: what makes it unusable, and how it words a number.
+import ./grid { Rounding, max_precision }
+
+const slot = `{n}`
+
+pub data Rung {
+  // The magnitude at which this rung takes over, if rounding hasn't already spilled into it.
+  threshold: Int,
+  // How much of the quantity makes one of this rung's unit.
+  divisor: Int = 1,
+  // How many decimal places are shown, from 0 to 18.
+  precision: Int = 0,
+  rounding: Rounding = :half_up,
+  // The wording, with {n} for the number. Without {n}, the whole rung has one label.
+  phrase: Text,
+  // The wording when the number is exactly one, as in "an hour ago". It may have an {n} too.
+  singular: Text? = none,
+}
+
+pub table Flaw            | explanation: Str {
+  divisor_not_positive    | "its divisor must be at least 1"
+  precision_out_of_range  | "its precision must be from 0 to 18"
+  repeated_number         | `a phrase can have only one {n}`
+  singular_without_number | `it has a singular, but its phrase has no {n}`
+  ambiguous_singular      | "its singular reads like its phrase with another number"
+}
+
+pub fn Rung.flaw(self) -> Flaw? {
+  if @divisor < 1 { return :divisor_not_positive }
+  if not (0 <= @precision <= max_precision) { return :precision_out_of_range }
+  if @phrase.count(slot) > 1 { return :repeated_number }
+
+  singular = try @singular
+  if singular.count(slot) > 1 { return :repeated_number }
+
+  // In both of these cases, a label's range wouldn't be the quantities that share its text.
+  if not @shows_number() { return :singular_without_number }
+  if @is_ambiguous(singular, "") or @is_ambiguous(singular, "-") { return :ambiguous_singular }
+  none
+}
+
+pub fn Rung.shows_number(self) -> Bool { @phrase.contains(slot) }
+
+// Words a number that's given without its decimal point, so that 12 is 1.2 at a precision of 1.
+pub fn Rung.text(self, is_negative: Bool, digits: i128) -> Text {
+  require 0 <= @precision <= max_precision, digits >= 0
+
+  sign = if is_negative { "-" } else { "" }
+  number = decimal(digits, @precision)
+  if @singular is some(singular) and digits == 10.pow(@precision) {
+    fill(singular, sign, number)
+  } else {
+    fill(@phrase, sign, number)
+  }
+}
+
+// Whether the singular could be taken for the phrase with some other number in it.
+fn Rung.is_ambiguous(self, singular: Str, sign: Str) -> Bool {
+  require 0 <= @precision <= max_precision
+
+  one = decimal(10.pow(@precision), @precision)
+  text = fill(singular, sign, one)
+  (before, after) = @phrase.cut_text(slot)
+  suffix = after else return false
+  number = text.strip_prefix(before)?.strip_suffix(suffix) else return false
+  number.to_float() is not none and number != "{sign}{one}"
+}
+
+// A phrase with no number still gets the sign, or -2 years would read the same as 2 years.
+fn fill(phrase: Str, sign: Str, number: Str) -> Text {
+  (before, after) = phrase.cut_text(slot)
+  if after is some(suffix) { "{before}{sign}{number}{suffix}" } else { "{sign}{phrase}" }
+}
+
+fn decimal(digits: i128, precision: Int) -> Text {
+  require 0 <= precision <= max_precision, digits >= 0
+
+  if precision == 0 { return "{digits}" }
+  one = 10.pow(precision)
+  "{digits / one}.{Int(digits % one).zero_pad(precision)}"
+}
