@@ -17,14 +17,20 @@ pub data Rung {
   singular: Text? = none,
 }
 
+// Why a rung was refused. The last four are about its place in the ladder.
 pub table Flaw            | explanation: Str {
   divisor_not_positive    | "its divisor must be at least 1"
   precision_out_of_range  | "its precision must be from 0 to 18"
   repeated_number         | `a phrase can have only one {n}`
   singular_without_number | `it has a singular, but its phrase has no {n}`
   ambiguous_singular      | "its singular reads like its phrase with another number"
+  not_from_zero           | "a ladder must begin with a rung whose threshold is 0"
+  out_of_order            | "its threshold must be above the one before"
+  never_used              | "even its own threshold rounds up to the next rung"
+  steps_backward          | "its first label would show less than the last label of the rung before"
 }
 
+// Returns what's wrong with this rung by itself, if anything.
 pub fn Rung.flaw(self) -> Flaw? {
   if @divisor < 1 { return :divisor_not_positive }
   if not (0 <= @precision <= max_precision) { return :precision_out_of_range }

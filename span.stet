@@ -1,0 +1,47 @@
+// A rung together with the magnitudes that it labels.
+import ./grid { Grid, Magnitude }
+import ./rung { Rung }
+
+pub data Label {
+  text: Text,
+  // The rung's position in the ladder's table, from 0.
+  rung: Int,
+  // Whether the text has a minus sign. The label of 0 never has one.
+  is_negative: Bool,
+  // The number without its sign or decimal point, so 12 for "1.2 million". It's none if the rung's
+  // phrase has no number.
+  digits: i128?,
+}
+
+// The magnitudes from `first` up to `threshold` have spilled over from the rung before.
+pub data Span {
+  position: Int,
+  rung: Rung,
+  grid: Grid,
+  first: Magnitude,
+  threshold: Magnitude,
+  last: Magnitude,
+}
+
+pub fn magnitude_of(quantity: Int) -> Magnitude { i128(quantity).abs() }
+
+// A magnitude that spilled over counts as the threshold. Otherwise this rung could round it back
+// down, and show 0.9M for a quantity that's larger than one shown as 999K.
+pub fn Span.mark(self, magnitude: Magnitude) -> i128 { @grid.round(max(magnitude, @threshold)) }
+
+// Returns the amount that a magnitude is shown as, in ticks.
+pub fn Span.amount(self, magnitude: Magnitude) -> i128 { @mark(magnitude) * @grid.step }
+
+pub fn Span.label(self, quantity: Int) -> Label {
+  mark = @mark(magnitude_of(quantity))
+  shows_number = @rung.shows_number()
+  holds_zero = @first == 0 and (mark == 0 or not shows_number)
+  is_negative = quantity < 0 and not holds_zero
+
+  Label {
+    text: @rung.text(is_negative, mark),
+    rung: @position,
+    is_negative,
+    digits: if shows_number { mark } else { none },
+  }
+}

@@ -1,0 +1,42 @@
+import ladder { InvalidRung, Ladder, Rounding, Rung }
+
+fn rung(threshold: Int, divisor: Int = 1, rounding: Rounding = :half_up) -> Rung {
+  Rung { threshold, divisor, rounding, phrase: `{n}` }
+}
+
+test "a ladder begins at zero" {
+  expect Ladder.new([]) fails InvalidRung { position: 0, flaw: :not_from_zero }
+  expect Ladder.new([rung(each(-1, 1))]) fails InvalidRung { position: 0, flaw: :not_from_zero }
+}
+
+test "thresholds rise" {
+  expect Ladder.new([rung(0), rung(10), rung(each(-1, 9, 10))]) fails InvalidRung {
+    position: 2,
+    flaw: :out_of_order,
+  }
+}
+
+test "a rung that everything would spill out of is refused" {
+  expect Ladder.new([rung(0), rung(10, 100, :up), rung(100, 100)]) fails InvalidRung {
+    position: 1,
+    flaw: :never_used,
+  }
+}
+
+test "99 days can't be followed by 3 months, but 90 days can" {
+  expect Ladder.new([rung(0), rung(100, 30)]) fails InvalidRung {
+    position: 1,
+    flaw: :steps_backward,
+  }
+
+  expect Ladder.new([rung(0), rung(91, 30)]).label(91).text == "3"
+}
+
+test "a refusal says which rung is wrong, and why" {
+  _ = Ladder.new([rung(0), rung(10, 0)]) catch refusal {
+    expect "{refusal}" == "rung 1: its divisor must be at least 1"
+    return
+  }
+
+  panic("a divisor of 0 was accepted")
+}

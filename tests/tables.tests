@@ -1,0 +1,34 @@
+// Ladders that several tests use.
+import ladder { Ladder, Rounding, Rung }
+
+pub const minute = 60
+pub const hour = 60 * minute
+pub const day = 24 * hour
+
+pub fn counts(rounding: Rounding = :half_up) -> Ladder {
+  Ladder.new([
+    Rung { threshold: 0, phrase: `{n}` },
+    Rung { threshold: 1000, divisor: 1000, rounding, phrase: `{n}K` },
+    Rung {
+      threshold: 1_000_000,
+      divisor: 1_000_000,
+      precision: 1,
+      rounding,
+      phrase: `{n} million`,
+    },
+  ])
+}
+
+pub fn ages() -> Ladder {
+  Ladder.new([
+    Rung { threshold: 0, phrase: "under a minute" },
+    Rung {
+      threshold: minute,
+      divisor: minute,
+      phrase: `{n} minutes ago`,
+      singular: "a minute ago",
+    },
+    Rung { threshold: hour, divisor: hour, phrase: `{n} hours ago`, singular: "an hour ago" },
+    Rung { threshold: day, phrase: "over a day ago" },
+  ])
+}
