@@ -1,0 +1,38 @@
+import ladder { Ladder, Rung }
+import ./tables { ages, counts, day }
+
+fn range(ladder: Ladder, quantity: Int) -> (Int, Int) {
+  label = ladder.label(quantity)
+  (label.first, label.last)
+}
+
+test "a range is the quantities that round to the same number" {
+  expect range(counts(), 999) == (999, 999)
+  expect range(counts(), 1_234_567) == (1_150_000, 1_249_999)
+  expect range(counts(), -1_234_567) == (-1_249_999, -1_150_000)
+}
+
+test "a range stops where its rung does, and includes what spilled in" {
+  expect range(counts(), 1000) == (1000, 1499)
+  expect range(counts(), 999_000) == (998_500, 999_499)
+  expect range(counts(), each(999_500, 1_000_000)) == (999_500, 1_049_999)
+}
+
+test "a phrase with no number lasts for its whole rung" {
+  expect range(ages(), each(-59, 0, 30)) == (-59, 59)
+  expect range(ages(), day) == (84_600, Int.max_value())
+  expect range(ages(), -day) == (Int.min_value(), -84_600)
+}
+
+test "the same text from another rung has a range of its own" {
+  ladder = Ladder.new([Rung { threshold: 0, phrase: "few" }, Rung { threshold: 5, phrase: "few" }])
+  expect range(ladder, 4) == (-4, 4)
+}
+
+test "a label says when it changes, in each direction" {
+  label = ages().label(100)
+  expect label.text == "2 minutes ago"
+  expect label.next_change() == 150 and label.previous_change() == 89
+  expect ages().label(day).next_change() is none
+  expect ages().label(-day).previous_change() is none
+}
