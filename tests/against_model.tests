@@ -1,0 +1,76 @@
+import ladder { Ladder, Rounding, Rung }
+import ./model { HugeRow, Reading, SmallRow }
+
+// Checks a quantity's label, and that it's the label at both ends of its range and not beyond them.
+fn check_label(rungs: [Rung], ladder: Ladder, quantity: Int) {
+  label = ladder.label(quantity)
+  reading = Reading { rung: label.rung, text: label.text }
+  expect reading == model.reading(rungs, quantity)
+  expect label.first <= quantity <= label.last
+  expect reading == model.reading(rungs, label.first)
+  expect reading == model.reading(rungs, label.last)
+  if label.next_change() is some(next) { expect reading != model.reading(rungs, next) }
+  if label.previous_change() is some(before) { expect reading != model.reading(rungs, before) }
+}
+
+// Checks that a table is accepted just if it's sound, and that each range then holds all of the
+// quantities with its label and no others.
+fn check_table(rungs: [Rung], reach: Int) {
+  ladder = Ladder.new(rungs) catch _ {
+    expect not model.is_sound(rungs)
+    return
+  }
+
+  expect model.is_sound(rungs)
+
+  var ranges = Map<Reading, (Int, Int)>()
+  for quantity in -reach..=reach {
+    check_label(rungs, ladder, quantity)
+    label = ladder.label(quantity)
+    range = (label.first, label.last)
+    expect ranges.get_or_insert(Reading { rung: label.rung, text: label.text }, range) == range
+  }
+}
+
+test "small tables agree with the model on every quantity" (first: SmallRow, rest: List<SmallRow>) {
+  check_table(model.small_table(first, rest), 170)
+}
+
+test "every pair of rounding modes agrees with the model at a boundary" {
+  low = each(Rounding.all)
+  high = each(Rounding.all)
+  for divisor in [1, 4, 5] {
+    for threshold in 9..=12 {
+      rungs = [
+        Rung { threshold: 0, divisor, rounding: low, phrase: `{n} low` },
+        Rung { threshold, divisor: 8, rounding: high, phrase: `{n} high` },
+      ]
+
+      check_table(rungs, 30)
+    }
+  }
+}
+
+test "huge tables agree with the model" (first: HugeRow, rest: List<HugeRow>, quantity: Int) {
+  // Few long tables are sound, so each shorter one is tried too.
+  all_rungs = model.huge_table([first] + rest)
+  for size in 1..=all_rungs.size {
+    rungs = all_rungs[..size]
+    ladder = Ladder.new(rungs) catch refusal {
+      expect size > 1 and refusal.flaw is :never_used | :steps_backward
+      return
+    }
+
+    threshold = rungs[size - 1].threshold
+    for probe in [
+      quantity,
+      threshold - 1,
+      threshold,
+      -threshold,
+      Int.min_value(),
+      Int.max_value(),
+    ] {
+      check_label(rungs, ladder, probe)
+    }
+  }
+}

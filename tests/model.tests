@@ -1,0 +1,128 @@
+// A slow version of the specification, which shares no code with the package. It rounds by looking
+// at remainders, and climbs the ladder one rung at a time.
+import ladder { Rounding, Rung }
+
+pub data Reading { rung: Int, text: Text }
+
+pub fn rounded(rung: Rung, magnitude: i128) -> i128 {
+  scaled = magnitude * 10.pow(rung.precision)
+  whole = scaled / rung.divisor
+  twice_left = 2 * (scaled % rung.divisor)
+  goes_up = match rung.rounding {
+    :down => false
+    :up => twice_left > 0
+    :half_up => twice_left >= rung.divisor
+    :half_down => twice_left > rung.divisor
+    :half_even => twice_left > rung.divisor or (twice_left == rung.divisor and whole % 2 == 1)
+  }
+
+  if goes_up { whole + 1 } else { whole }
+}
+
+// Returns the rung that a quantity ends on, and the magnitude that it's shown from.
+pub fn climb(rungs: [Rung], quantity: Int) -> (Int, i128) {
+  var at = 0, magnitude = i128(quantity).abs()
+  while at + 1 < rungs.size {
+    rung = rungs[at]
+    next = i128(rungs[at + 1].threshold)
+    rounds_up_to_next = rounded(rung, magnitude) * rung.divisor >= next * 10.pow(rung.precision)
+    if magnitude < next and not rounds_up_to_next { break }
+    magnitude = max(magnitude, next)
+    at += 1
+  }
+
+  (at, magnitude)
+}
+
+pub fn reading(rungs: [Rung], quantity: Int) -> Reading {
+  (at, magnitude) = climb(rungs, quantity)
+  looks_like_zero = at == 0 and wording(rungs[0], "", magnitude) == wording(rungs[0], "", 0)
+  sign = if quantity < 0 and not looks_like_zero { "-" } else { "" }
+  Reading { rung: at, text: wording(rungs[at], sign, magnitude) }
+}
+
+pub fn wording(rung: Rung, sign: Str, magnitude: i128) -> Text {
+  digits = rounded(rung, magnitude)
+  var number = "{digits}".pad_start(rung.precision + 1, '0')
+  if rung.precision > 0 { number.insert(number.size - rung.precision, ".") }
+
+  phrase = if digits == 10.pow(rung.precision) {
+    rung.singular else rung.phrase
+  } else {
+    rung.phrase
+  }
+
+  if phrase.contains(`{n}`) { phrase.replace(`{n}`, sign + number) } else { sign + phrase }
+}
+
+// Whether every rung is used and no amount is less than the one before, going by the quantities up
+// to the last threshold. Beyond it there's only one rung.
+pub fn is_sound(rungs: [Rung]) -> Bool {
+  var used = Set<Int>(), numerator = i128(0), denominator = 1
+  for quantity in 0..=rungs[rungs.size - 1].threshold {
+    (at, magnitude) = climb(rungs, quantity)
+    used.add(at)
+    amount = rounded(rungs[at], magnitude) * rungs[at].divisor
+    scale = 10.pow(rungs[at].precision)
+    if amount * denominator < numerator * scale { return false }
+    numerator = amount
+    denominator = scale
+  }
+
+  used.size == rungs.size
+}
+
+// The rest makes tables from generated values.
+
+pub type Wording = plain | with_singular | no_number
+pub type Small = Int where 1 <= it <= 40
+pub type FewPlaces = Int where 0 <= it <= 2
+pub type Positive = Int where it >= 1
+pub type Places = Int where 0 <= it <= 18
+
+// `width` is the distance to the next threshold.
+pub data SmallRow {
+  width: Small,
+  divisor: Small,
+  precision: FewPlaces,
+  rounding: Rounding,
+  wording: Wording,
+}
+
+pub data HugeRow {
+  width: Positive,
+  divisor: Positive,
+  precision: Places,
+  rounding: Rounding,
+  wording: Wording,
+}
+
+pub fn small_table(first: SmallRow, rest: [SmallRow]) -> List<Rung> {
+  rows = [first] + rest.first_items(3)
+  huge_table(rows.map(row => HugeRow {
+    width: row.width,
+    divisor: row.divisor,
+    precision: row.precision,
+    rounding: row.rounding,
+    wording: row.wording,
+  }))
+}
+
+// The table ends where its thresholds would no longer be Ints.
+pub fn huge_table(rows: [HugeRow]) -> List<Rung> {
+  var rungs = List<Rung>(), threshold = 0
+  for row in rows {
+    rungs.push(Rung {
+      threshold,
+      divisor: row.divisor,
+      precision: row.precision,
+      rounding: row.rounding,
+      phrase: if row.wording is :no_number { "some units" } else { `about {n} units` },
+      singular: if row.wording is :with_singular { "one unit" } else { none },
+    })
+
+    threshold = threshold.checked_add(row.width) else break
+  }
+
+  rungs
+}
