@@ -3,6 +3,7 @@
 
 pub module
 
+import ./column
 import ./grid { Grid, max_magnitude }
 import ./rung
 import ./span { Span, magnitude_of }
@@ -11,6 +12,8 @@ pub type Rounding = grid.Rounding
 pub type Rung = rung.Rung
 pub type Flaw = rung.Flaw
 pub type Label = span.Label
+pub type Column = column.Column
+pub type NoSharedRung = column.NoSharedRung
 
 // Says which rung of a table was refused, counting from 0, and why.
 pub data InvalidRung { position: Int, flaw: Flaw }
@@ -47,6 +50,17 @@ pub fn Ladder.label(self, quantity: Int) -> Label {
   @spans[@position_of(magnitude_of(quantity))].label(quantity)
 }
 
+// Labels quantities with one rung, the one that gives them the most different labels. Among equals,
+// it's the rung that the largest magnitude belongs on, or else the nearest below, or else above.
+//
+// Nothing spills over in a column, so it may show "1200K" and "1240K". A rung with no number is
+// only used if all of the quantities belong on it, so this can fail if the ladder has no numbers at
+// all.
+pub fn Ladder.column(self, quantities: [Int]) -> Column fails NoSharedRung {
+  largest = quantities.map(magnitude_of).max() else 0
+  column.lay_out(@spans, @position_of(largest), quantities)
+}
+
 fn Ladder.position_of(self, magnitude: i128) -> Int {
   @spans.partition_point(candidate => candidate.last < magnitude)
 }
@@ -69,6 +83,7 @@ fn span_at(rungs: [Rung], position: Int) -> Span {
     position,
     rung: row,
     grid: grid_of(row),
+    shows_number: row.shows_number(),
     first: start_of(rungs, position),
     threshold: row.threshold,
     last: start_of(rungs, position + 1) - 1,

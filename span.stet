@@ -27,6 +27,7 @@ pub data Span {
   position: Int,
   rung: Rung,
   grid: Grid,
+  shows_number: Bool,
   first: Magnitude,
   threshold: Magnitude,
   last: Magnitude,
@@ -43,27 +44,33 @@ pub fn Span.amount(self, magnitude: Magnitude) -> i128 { @mark(magnitude) * @gri
 
 pub fn Span.label(self, quantity: Int) -> Label {
   mark = @mark(magnitude_of(quantity))
-  shows_number = @rung.shows_number()
-  (least, greatest) = if shows_number { @magnitudes_at(mark) } else { (@first, @last) }
-
-  // The label of 0 reaches both ways, so that there's no "-0".
-  is_negative = quantity < 0 and least > 0
-  first = if is_negative or least == 0 { -greatest } else { least }
-  last = if is_negative { -least } else { greatest }
-
+  (first, last) = @range(quantity)
+  is_negative = last < 0
   Label {
     text: @rung.text(is_negative, mark),
     rung: @position,
     is_negative,
-    digits: if shows_number { mark } else { none },
-    first: Int(first),
-    // The greatest magnitude is only an Int when it's negative.
-    last: Int(min(last, Int.max_value())),
+    digits: if @shows_number { mark } else { none },
+    first,
+    last,
   }
 }
 
-// Returns the least and the greatest of this span's magnitudes that have a mark.
-fn Span.magnitudes_at(self, mark: i128) -> (i128, i128) {
+// Returns the least and the greatest quantity that have the same label as this one.
+pub fn Span.range(self, quantity: Int) -> (Int, Int) {
+  (least, greatest) = @magnitudes_like(magnitude_of(quantity))
+  if quantity < 0 and least > 0 { return (Int(-greatest), Int(-least)) }
+
+  // The label of 0 reaches both ways, so that there's no "-0". The greatest magnitude is only an
+  // Int when it's negative.
+  (Int(if least == 0 { -greatest } else { least }), Int(min(greatest, Int.max_value())))
+}
+
+// Returns the least and the greatest magnitude that have the same label as this one.
+fn Span.magnitudes_like(self, magnitude: Magnitude) -> (i128, i128) {
+  if not @shows_number { return (@first, @last) }
+
+  mark = @mark(magnitude)
   start = @grid.first_reaching(mark)
   least = if start <= @threshold { @first } else { start }
   (least, min(@grid.first_reaching(mark + 1) - 1, @last))

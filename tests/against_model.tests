@@ -1,4 +1,4 @@
-import ladder { Ladder, Rounding, Rung }
+import ladder { Ladder, NoSharedRung, Rounding, Rung }
 import ./model { HugeRow, Reading, SmallRow }
 
 // Checks a quantity's label, and that it's the label at both ends of its range and not beyond them.
@@ -73,4 +73,46 @@ test "huge tables agree with the model" (first: HugeRow, rest: List<HugeRow>, qu
       check_label(rungs, ladder, probe)
     }
   }
+}
+
+fn check_column(rungs: [Rung], quantities: [Int]) {
+  ladder = Ladder.new(rungs) catch _ { return }
+  at = model.column_rung(rungs, quantities) else {
+    expect ladder.column(quantities) fails NoSharedRung {}
+    return
+  }
+
+  column = ladder.column(quantities)
+  texts = column.labels.map(label => label.text)
+  expect column.rung == at
+  expect texts == quantities.filter_map(quantity => model.column_text(rungs, at, quantity))
+  expect column.is_distinct == (Set.of(texts).size == Set.of(quantities).size)
+
+  for label in column.labels {
+    expect label.rung == at
+    for edge in [label.first, label.last] {
+      expect model.column_text(rungs, at, edge) == label.text
+    }
+
+    for outside in [label.previous_change(), label.next_change()] {
+      if outside is some(other) { expect model.column_text(rungs, at, other) != label.text }
+    }
+  }
+}
+
+test "small columns agree with the model" (
+  first: SmallRow,
+  rest: List<SmallRow>,
+  quantities: List<i8>,
+) {
+  check_column(model.small_table(first, rest), quantities.map(quantity => Int(quantity)))
+}
+
+test "huge columns agree with the model" (
+  first: HugeRow,
+  rest: List<HugeRow>,
+  quantities: List<Int>,
+) {
+  rungs = model.huge_table([first] + rest)
+  for size in 1..=rungs.size { check_column(rungs[..size], quantities) }
 }

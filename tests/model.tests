@@ -72,6 +72,33 @@ pub fn is_sound(rungs: [Rung]) -> Bool {
   used.size == rungs.size
 }
 
+// Returns a quantity's text in a column that uses a rung, or none if that rung would be untrue.
+pub fn column_text(rungs: [Rung], at: Int, quantity: Int) -> Text? {
+  if rungs[at].phrase.contains(`{n}`) { return reading([rungs[at]], quantity).text }
+  own = reading(rungs, quantity)
+  if own.rung == at { own.text } else { none }
+}
+
+// Tries every rung in order of preference, and keeps the first with the most different texts.
+pub fn column_rung(rungs: [Rung], quantities: [Int]) -> Int? {
+  usual = quantities.map(quantity => climb(rungs, quantity).0).max() else 0
+  var order = List<Int>()
+  for at in reverse 0..=usual { order.push(at) }
+  for at in usual + 1..rungs.size { order.push(at) }
+
+  var best: Int? = none
+  var most = -1
+  for at in order {
+    texts = quantities.filter_map(quantity => column_text(rungs, at, quantity))
+    if texts.size == quantities.size and Set.of(texts).size > most {
+      best = at
+      most = Set.of(texts).size
+    }
+  }
+
+  best
+}
+
 // The rest makes tables from generated values.
 
 pub type Wording = plain | with_singular | no_number
