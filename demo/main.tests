@@ -1,0 +1,12 @@
+import system { FakeLog, FakeStdout }
+
+test "the demo shows a spill, a redraw and a column" {
+  var stdout = FakeStdout.new()
+  code = with Console = edit stdout, Log = FakeLog.new() { main() }
+  expect code == 0
+
+  lines = stdout.out.utf8_lossy().lines().map(line => "{line.trim()}")
+  expect lines.has("999500 is 1.0 million, as is 999500 to 1049999")
+  expect lines.has("3540 s is 59 minutes ago: redraw in 30 s")
+  expect lines.has("[400000, 2100000, 2110000] is 390.6 KiB, 2050.8 KiB, 2060.5 KiB")
+}
