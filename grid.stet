@@ -28,6 +28,9 @@ pub fn Grid.new(divisor: Int, precision: Int, rounding: Rounding) -> Grid {
 
 // Returns the mark that a magnitude rounds to.
 pub fn Grid.round(self, magnitude: Magnitude) -> i128 {
+  claim result >= 0 and result * @step < magnitude * ticks_per_whole + @step
+  claim @reaches(magnitude, result) and not @reaches(magnitude, result + 1)
+
   ticks = magnitude * ticks_per_whole
   below = ticks / @step
   if ticks >= @boundary(below + 1) { below + 1 } else { below }
@@ -35,17 +38,24 @@ pub fn Grid.round(self, magnitude: Magnitude) -> i128 {
 
 // Returns the least whole number that rounds to `mark` or beyond. For mark 0, it may be negative.
 pub fn Grid.first_reaching(self, mark: i128) -> i128 {
+  proved require @is_in_range(mark)
+  claim @reaches(result, mark) and not @reaches(result - 1, mark)
+
   (@boundary(mark) + ticks_per_whole - 1).floor_div(ticks_per_whole)
 }
 
 // Returns the least magnitude that either is the threshold or rounds to at least as much.
 pub fn Grid.spill_point(self, threshold: Magnitude) -> i128 {
+  claim result <= threshold and (threshold == 0 or result >= 1)
+
   mark = (threshold * ticks_per_whole + @step - 1) / @step
   min(threshold, @first_reaching(mark))
 }
 
 // Returns the first tick that rounds to `mark`.
 fn Grid.boundary(self, mark: i128) -> i128 {
+  proved require @is_in_range(mark)
+
   takes_tie = @step / 2
   leaves_tie = (@step - 1) / 2
   reach = match @rounding {
@@ -57,4 +67,41 @@ fn Grid.boundary(self, mark: i128) -> i128 {
   }
 
   mark * @step - reach
+}
+
+// No magnitude rounds past these marks, or needs the boundary of a later one.
+spec fn Grid.is_in_range(self, mark: Int) -> Bool {
+  mark >= 0 and mark * @step <= max_magnitude * ticks_per_whole + 2 * @step
+}
+
+// Whether a magnitude rounds to `mark` or beyond.
+pub spec fn Grid.reaches(self, magnitude: Int, mark: Int) -> Bool {
+  shortfall = mark * @step - magnitude * ticks_per_whole
+  match @rounding {
+    :down => shortfall <= 0
+    :up => shortfall < @step
+    :half_up => 2 * shortfall <= @step
+    :half_down => 2 * shortfall < @step
+    :half_even => 2 * shortfall < @step or (2 * shortfall == @step and mark % 2 == 0)
+  }
+}
+
+// Rounding and `reaches` agree about every mark, and not just the nearest.
+pub proof fn round_reaches(grid: Grid, magnitude: Magnitude, mark: Int) {
+  claim grid.reaches(magnitude, mark) == (grid.round(magnitude) >= mark)
+}
+
+pub proof fn round_keeps_order(grid: Grid, low: Magnitude, high: Magnitude) {
+  require low <= high
+  claim grid.round(low) <= grid.round(high)
+  claim grid.round(low) * grid.step <= grid.round(high) * grid.step
+
+  round_reaches(grid, high, grid.round(low))
+}
+
+pub proof fn spills_from_spill_point(grid: Grid, threshold: Magnitude, magnitude: Magnitude) {
+  claim (magnitude >= grid.spill_point(threshold))
+    == (magnitude >= threshold or grid.round(magnitude) * grid.step >= threshold * ticks_per_whole)
+
+  round_reaches(grid, magnitude, (threshold * ticks_per_whole + grid.step - 1) / grid.step)
 }

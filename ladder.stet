@@ -4,7 +4,7 @@
 pub module
 
 import ./column
-import ./grid { Grid, max_magnitude }
+import ./grid { max_magnitude }
 import ./rung
 import ./span { Span, magnitude_of }
 
@@ -82,7 +82,7 @@ fn span_at(rungs: [Rung], position: Int) -> Span {
   Span {
     position,
     rung: row,
-    grid: grid_of(row),
+    grid: row.grid(),
     shows_number: row.shows_number(),
     first: start_of(rungs, position),
     threshold: row.threshold,
@@ -94,7 +94,5 @@ fn span_at(rungs: [Rung], position: Int) -> Span {
 fn start_of(rungs: [Rung], position: Int) -> i128 {
   if position == 0 { return 0 }
   if position == rungs.size { return max_magnitude + 1 }
-  grid_of(rungs[position - 1]).spill_point(rungs[position].threshold)
+  rungs[position - 1].grid().spill_point(rungs[position].threshold)
 }
-
-fn grid_of(row: Rung) -> Grid { Grid.new(row.divisor, row.precision, row.rounding) }

@@ -1,5 +1,5 @@
 // One row of the user's table: what makes it unusable, and how it words a number.
-import ./grid { Rounding, max_precision }
+import ./grid { Grid, Magnitude, Rounding, max_precision, round_reaches }
 
 const slot = `{n}`
 
@@ -31,7 +31,9 @@ pub table Flaw            | explanation: Str {
 }
 
 // Returns what's wrong with this rung by itself, if anything.
-pub fn Rung.flaw(self) -> Flaw? {
+internal fn Rung.flaw(self) -> Flaw? {
+  claim if result is none { @has_valid_numbers() }
+
   if @divisor < 1 { return :divisor_not_positive }
   if not (0 <= @precision <= max_precision) { return :precision_out_of_range }
   if @phrase.count(slot) > 1 { return :repeated_number }
@@ -45,10 +47,16 @@ pub fn Rung.flaw(self) -> Flaw? {
   none
 }
 
-pub fn Rung.shows_number(self) -> Bool { @phrase.contains(slot) }
+internal fn Rung.grid(self) -> Grid {
+  require @divisor >= 1, 0 <= @precision <= max_precision
+
+  Grid.new(@divisor, @precision, @rounding)
+}
+
+internal fn Rung.shows_number(self) -> Bool { @phrase.contains(slot) }
 
 // Words a number that's given without its decimal point, so that 12 is 1.2 at a precision of 1.
-pub fn Rung.text(self, is_negative: Bool, digits: i128) -> Text {
+internal fn Rung.text(self, is_negative: Bool, digits: i128) -> Text {
   require 0 <= @precision <= max_precision, digits >= 0
 
   sign = if is_negative { "-" } else { "" }
@@ -84,4 +92,49 @@ fn decimal(digits: i128, precision: Int) -> Text {
   if precision == 0 { return "{digits}" }
   one = 10.pow(precision)
   "{digits / one}.{Int(digits % one).zero_pad(precision)}"
+}
+
+// The package's rules are stated with these definitions, which use no grid.
+
+pub spec fn Rung.has_valid_numbers(self) -> Bool {
+  @divisor >= 1 and 0 <= @precision <= max_precision
+}
+
+// The digits of a magnitude that's divided and rounded as this rung says.
+pub spec fn Rung.rounded(self, magnitude: Int) -> Int {
+  require @has_valid_numbers()
+
+  scaled = magnitude * 10.power(@precision)
+  whole = scaled / @divisor
+  left = scaled % @divisor
+  goes_up = match @rounding {
+    :down => false
+    :up => left > 0
+    :half_up => 2 * left >= @divisor
+    :half_down => 2 * left > @divisor
+    :half_even => 2 * left > @divisor or (2 * left == @divisor and whole % 2 == 1)
+  }
+
+  if goes_up { whole + 1 } else { whole }
+}
+
+// The amount that some digits stand for on this rung, in ticks.
+pub spec fn Rung.amount(self, digits: Int) -> Int {
+  require @has_valid_numbers()
+
+  digits * (@divisor * 10.power(max_precision - @precision))
+}
+
+pub proof fn grid_rounds_as_specified(rung: Rung, magnitude: Magnitude) {
+  require rung.has_valid_numbers()
+  claim rung.grid().round(magnitude) == rung.rounded(magnitude)
+
+  grid = rung.grid()
+  digits = rung.rounded(magnitude)
+  prove grid.reaches(magnitude, digits) and not grid.reaches(magnitude, digits + 1) by {
+    cases rung.precision
+  }
+
+  round_reaches(grid, magnitude, digits)
+  round_reaches(grid, magnitude, digits + 1)
 }
