@@ -19,7 +19,9 @@ NoSharedRung is Shown {
 }
 
 // Uses the rung that merges the fewest quantities. `usual` is the position to stay closest to.
-pub fn lay_out(spans: [Span], usual: Int, quantities: [Int]) -> Column fails NoSharedRung {
+pub fn lay_out(spans: [Span], usual: Size, quantities: [Int]) -> Column fails NoSharedRung {
+  proved require every own in spans { own.is_valid() }
+
   sorted = quantities.sorted()
   candidates = spans.map(stretched).filter(candidate => can_label_all(candidate, quantities))
   chosen = candidates.min_by(candidate => {
@@ -45,6 +47,8 @@ fn can_label_all(candidate: Span, quantities: [Int]) -> Bool {
 
 // Counts the quantities that differ from the one before, but would share its label.
 fn merges(candidate: Span, sorted: [Int]) -> Int {
+  proved require candidate.is_valid() and every quantity in sorted { candidate.holds(quantity) }
+
   var count = 0
   for i in 1..sorted.size {
     if sorted[i - 1] != sorted[i] and sorted[i] <= candidate.range(sorted[i - 1]).1 { count += 1 }
@@ -54,6 +58,6 @@ fn merges(candidate: Span, sorted: [Int]) -> Int {
 }
 
 // Orders the rungs from the usual one downward, and only then upward, where numbers tend toward 0.
-fn distance(position: Int, usual: Int) -> Int {
+fn distance(position: Size, usual: Size) -> Int {
   if position <= usual { usual - position } else { position }
 }

@@ -3,8 +3,10 @@
 
 pub module
 
+must not panic
+
 import ./column
-import ./grid { max_magnitude }
+import ./grid { Magnitude, max_magnitude }
 import ./rung
 import ./span { Span, magnitude_of }
 
@@ -24,6 +26,8 @@ InvalidRung is Shown {
 
 // A table of rungs that has been checked. Its spans are in order, and cover every magnitude.
 pub type Ladder { spans: List<Span> }
+  claim @spans.size > 0 and @spans[@spans.size - 1].last == max_magnitude
+  claim is_chain(@spans)
 
 // The thresholds must rise from 0. Fails if a rung is malformed or could never be used, or if the
 // table would show a larger quantity as a smaller one.
@@ -32,6 +36,9 @@ pub fn Ladder.new(rungs: [Rung]) -> Ladder fails InvalidRung {
 
   var spans = List<Span>()
   for position in 0..rungs.size {
+    invariant spans.size == position and is_chain(spans)
+    invariant position == 0 or spans[position - 1].last + 1 == start_of(rungs, position)
+
     next = span_at(rungs, position)
     if next.last < next.threshold { fail InvalidRung { position, flaw: :never_used } }
     if spans.last() is some(before) and next.amount(next.first) < before.amount(before.last) {
@@ -61,12 +68,16 @@ pub fn Ladder.column(self, quantities: [Int]) -> Column fails NoSharedRung {
   column.lay_out(@spans, @position_of(largest), quantities)
 }
 
-fn Ladder.position_of(self, magnitude: i128) -> Int {
+fn Ladder.position_of(self, magnitude: Magnitude) -> Size {
+  claim result < @spans.size and @spans[result].first <= magnitude <= @spans[result].last
+
   @spans.partition_point(candidate => candidate.last < magnitude)
 }
 
 // Makes the checks that don't depend on rounding.
 fn check_rungs(rungs: [Rung]) fails InvalidRung {
+  claim if succeeds { is_checked(rungs) }
+
   if rungs.first()?.threshold != 0 { fail InvalidRung { position: 0, flaw: :not_from_zero } }
 
   for position, row in rungs {
@@ -77,7 +88,9 @@ fn check_rungs(rungs: [Rung]) fails InvalidRung {
   }
 }
 
-fn span_at(rungs: [Rung], position: Int) -> Span {
+fn span_at(rungs: [Rung], position: Size) -> Span {
+  proved require is_checked(rungs) and position < rungs.size
+
   row = rungs[position]
   Span {
     position,
@@ -91,8 +104,26 @@ fn span_at(rungs: [Rung], position: Int) -> Span {
 }
 
 // Returns the least magnitude that gets as far as a position, which may be one past the last rung.
-fn start_of(rungs: [Rung], position: Int) -> i128 {
+fn start_of(rungs: [Rung], position: Size) -> i128 {
+  proved require is_checked(rungs) and position <= rungs.size
+
   if position == 0 { return 0 }
   if position == rungs.size { return max_magnitude + 1 }
   rungs[position - 1].grid().spill_point(rungs[position].threshold)
+}
+
+spec fn is_checked(rungs: [Rung]) -> Bool {
+  rungs.size > 0
+    and rungs[0].threshold == 0
+    and (every row in rungs { row.has_valid_numbers() })
+    and every i in 1..rungs.size { rungs[i].threshold > 0 }
+}
+
+// Each span begins just after the one before it ends, and the first begins at 0.
+spec fn is_chain(spans: [Span]) -> Bool {
+  every i, link in spans {
+    link.is_valid()
+      and link.position == i
+      and link.first == if i == 0 { 0 } else { spans[i - 1].last + 1 }
+  }
 }

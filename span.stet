@@ -1,5 +1,5 @@
 // A rung together with the magnitudes that it labels.
-import ./grid { Grid, Magnitude }
+import ./grid { Grid, Magnitude, round_keeps_order, round_reaches }
 import ./rung { Rung }
 
 pub data Label {
@@ -24,7 +24,7 @@ pub fn Label.previous_change(self) -> Int? { @first.checked_sub(1) }
 
 // The magnitudes from `first` up to `threshold` have spilled over from the rung before.
 pub data Span {
-  position: Int,
+  position: Size,
   rung: Rung,
   grid: Grid,
   shows_number: Bool,
@@ -43,6 +43,8 @@ pub fn Span.mark(self, magnitude: Magnitude) -> i128 { @grid.round(max(magnitude
 pub fn Span.amount(self, magnitude: Magnitude) -> i128 { @mark(magnitude) * @grid.step }
 
 pub fn Span.label(self, quantity: Int) -> Label {
+  proved require @is_valid() and @holds(quantity)
+
   mark = @mark(magnitude_of(quantity))
   (first, last) = @range(quantity)
   is_negative = last < 0
@@ -58,6 +60,9 @@ pub fn Span.label(self, quantity: Int) -> Label {
 
 // Returns the least and the greatest quantity that have the same label as this one.
 pub fn Span.range(self, quantity: Int) -> (Int, Int) {
+  proved require @is_valid() and @holds(quantity)
+  claim result.0 <= quantity <= result.1
+
   (least, greatest) = @magnitudes_like(magnitude_of(quantity))
   if quantity < 0 and least > 0 { return (Int(-greatest), Int(-least)) }
 
@@ -68,6 +73,9 @@ pub fn Span.range(self, quantity: Int) -> (Int, Int) {
 
 // Returns the least and the greatest magnitude that have the same label as this one.
 fn Span.magnitudes_like(self, magnitude: Magnitude) -> (i128, i128) {
+  proved require @is_valid() and @first <= magnitude <= @last
+  claim @first <= result.0 <= magnitude <= result.1 <= @last
+
   if not @shows_number { return (@first, @last) }
 
   mark = @mark(magnitude)
@@ -75,3 +83,13 @@ fn Span.magnitudes_like(self, magnitude: Magnitude) -> (i128, i128) {
   least = if start <= @threshold { @first } else { start }
   (least, min(@grid.first_reaching(mark + 1) - 1, @last))
 }
+
+pub spec fn Span.is_valid(self) -> Bool {
+  @rung.has_valid_numbers()
+    and @grid == @rung.grid()
+    and @shows_number == @rung.shows_number()
+    and @first <= @threshold <= @last
+    and (@first > 0 or @threshold == 0)
+}
+
+pub spec fn Span.holds(self, quantity: Int) -> Bool { @first <= max(quantity, -quantity) <= @last }
