@@ -3,12 +3,16 @@
 
 pub module
 
+part rules
+
 must not panic
 
 import ./column
-import ./grid { Magnitude, max_magnitude }
-import ./rung
-import ./span { Span, magnitude_of }
+import ./grid {
+  Magnitude, max_magnitude, round_keeps_order, spills_from_spill_point, ticks_per_whole,
+}
+import ./rung { grid_rounds_as_specified }
+import ./span { Span, magnitude_of, span_range_is_exact }
 
 pub type Rounding = grid.Rounding
 pub type Rung = rung.Rung
@@ -27,16 +31,19 @@ InvalidRung is Shown {
 // A table of rungs that has been checked. Its spans are in order, and cover every magnitude.
 pub type Ladder { spans: List<Span> }
   claim @spans.size > 0 and @spans[@spans.size - 1].last == max_magnitude
-  claim is_chain(@spans)
+  claim is_chain(@spans) and is_rising(@spans)
 
 // The thresholds must rise from 0. Fails if a rung is malformed or could never be used, or if the
 // table would show a larger quantity as a smaller one.
 pub fn Ladder.new(rungs: [Rung]) -> Ladder fails InvalidRung {
+  claim if succeeds { result.rungs() == rungs }
+
   check_rungs(rungs)
 
   var spans = List<Span>()
   for position in 0..rungs.size {
-    invariant spans.size == position and is_chain(spans)
+    invariant spans.size == position and is_chain(spans) and is_rising(spans)
+    invariant every i, done in spans { done.rung == rungs[i] }
     invariant position == 0 or spans[position - 1].last + 1 == start_of(rungs, position)
 
     next = span_at(rungs, position)
@@ -45,6 +52,7 @@ pub fn Ladder.new(rungs: [Rung]) -> Ladder fails InvalidRung {
       fail InvalidRung { position, flaw: :steps_backward }
     }
 
+    proof round_keeps_order(next.grid, next.threshold, next.last)
     spans.push(next)
   }
 
@@ -119,11 +127,29 @@ spec fn is_checked(rungs: [Rung]) -> Bool {
     and every i in 1..rungs.size { rungs[i].threshold > 0 }
 }
 
-// Each span begins just after the one before it ends, and the first begins at 0.
+// The first span begins at 0, and each other one where the span before it spills over.
 spec fn is_chain(spans: [Span]) -> Bool {
   every i, link in spans {
     link.is_valid()
       and link.position == i
-      and link.first == if i == 0 { 0 } else { spans[i - 1].last + 1 }
+      and link.threshold == link.rung.threshold
+      and if i == 0 {
+        link.first == 0
+      } else {
+        link.first == spans[i - 1].last + 1
+          and link.first == spans[i - 1].grid.spill_point(link.threshold)
+      }
   }
 }
+
+// Both the magnitudes and the amounts shown for them rise from any span to any later one.
+spec fn is_rising(spans: [Span]) -> Bool {
+  every i, later in spans {
+    every j in 0..i {
+      spans[j].last < later.first and spans[j].amount(spans[j].last) <= later.amount(later.first)
+    }
+  }
+}
+
+// The table that the ladder was built from.
+pub spec fn Ladder.rungs(self) -> [Rung] { @spans.map(own => own.rung) }

@@ -1,5 +1,5 @@
 // A rung together with the magnitudes that it labels.
-import ./grid { Grid, Magnitude, round_keeps_order, round_reaches }
+import ./grid { Grid, Magnitude, round_reaches }
 import ./rung { Rung }
 
 pub data Label {
@@ -93,3 +93,18 @@ pub spec fn Span.is_valid(self) -> Bool {
 }
 
 pub spec fn Span.holds(self, quantity: Int) -> Bool { @first <= max(quantity, -quantity) <= @last }
+
+// Whether two labels have the same rung, sign and number, from which their text is made.
+pub spec fn Label.is_same_as(self, other: Label) -> Bool {
+  @rung == other.rung and @is_negative == other.is_negative and @digits == other.digits
+}
+
+pub proof fn span_range_is_exact(own: Span, quantity: Int, other: Int) {
+  require own.is_valid() and own.holds(quantity)
+  claim (own.label(quantity).first <= other <= own.label(quantity).last)
+    == (own.holds(other) and own.label(other).is_same_as(own.label(quantity)))
+
+  mark = own.mark(magnitude_of(quantity))
+  round_reaches(own.grid, max(magnitude_of(other), own.threshold), mark)
+  round_reaches(own.grid, max(magnitude_of(other), own.threshold), mark + 1)
+}
