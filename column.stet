@@ -18,46 +18,142 @@ NoSharedRung is Shown {
   fn text(self) -> Text { "no one rung can describe every quantity in the column" }
 }
 
+data Choice { position: Size, merged: Size }
+
 // Uses the rung that merges the fewest quantities. `usual` is the position to stay closest to.
 pub fn lay_out(spans: [Span], usual: Size, quantities: [Int]) -> Column fails NoSharedRung {
-  proved require every own in spans { own.is_valid() }
+  proved require usual < spans.size and every own in spans { own.is_valid() }
+  claim fails == every own in spans { not fits(own, quantities) }
+  claim if succeeds {
+    0 <= result.rung < spans.size and is_laid_out(result, spans[result.rung], quantities)
+  }
+
+  claim if succeeds {
+    result.is_distinct or every own in spans { not separates(own, quantities) }
+  }
 
   sorted = quantities.sorted()
-  candidates = spans.map(stretched).filter(candidate => can_label_all(candidate, quantities))
-  chosen = candidates.min_by(candidate => {
-    (merges(candidate, sorted), distance(candidate.position, usual))
-  }) else fail NoSharedRung {}
-
-  Column {
-    rung: chosen.position,
-    labels: quantities.map(quantity => chosen.label(quantity)),
-    is_distinct: merges(chosen, sorted) == 0,
+  prove every own in spans {
+    fits(own, sorted) == fits(own, quantities)
+      and separates(own, sorted) == separates(own, quantities)
+  } by {
+    order_is_ignored(own, sorted, quantities)
   }
+
+  choice = choose(spans, usual, sorted) else fail NoSharedRung {}
+  Column {
+    rung: choice.position,
+    labels: label_all(spans[choice.position], quantities),
+    is_distinct: choice.merged == 0,
+  }
+}
+
+fn choose(spans: [Span], usual: Size, sorted: [Int]) -> Choice? {
+  proved require usual < spans.size and sorted.is_sorted() and every own in spans { own.is_valid() }
+  claim if result is some(choice) {
+    describes(choice, spans, sorted)
+  } else {
+    every own in spans { not fits(own, sorted) }
+  }
+
+  claim result?.merged == 0 or every own in spans { not separates(own, sorted) }
+
+  var best: Choice? = none
+  for attempt in 0..spans.size {
+    invariant if best is some(choice) { describes(choice, spans, sorted) }
+    invariant every at, own in spans {
+      if preference(at, usual) < attempt and fits(own, sorted) {
+        best is not none and not separates(own, sorted)
+      }
+    }
+
+    position = preference(attempt, usual)
+    if not can_label_all(spans[position], sorted) { continue }
+
+    merged = merges(spans[position], sorted)
+    if merged == 0 { return Choice { position, merged } }
+    if best is some(choice) and choice.merged <= merged { continue }
+    best = Choice { position, merged }
+  }
+
+  best
+}
+
+// Rungs are tried from the usual one downward, and only then upward, where numbers tend toward 0.
+// This maps an attempt to a position, and also a position to its attempt.
+fn preference(index: Size, usual: Size) -> Size {
+  if index <= usual { usual - index } else { index }
 }
 
 // A rung with a number can state any quantity. One without is only true of its own, since 3 hours
 // isn't "under a minute".
-fn stretched(own: Span) -> Span {
+pub fn stretched(own: Span) -> Span {
   if own.shows_number { Span { ..own, first: 0, threshold: 0, last: max_magnitude } } else { own }
 }
 
-fn can_label_all(candidate: Span, quantities: [Int]) -> Bool {
-  quantities.all(quantity => candidate.first <= magnitude_of(quantity) <= candidate.last)
+fn can_label_all(own: Span, quantities: [Int]) -> Bool {
+  claim result == fits(own, quantities)
+
+  own.shows_number or quantities.all(quantity => own.first <= magnitude_of(quantity) <= own.last)
+}
+
+fn label_all(own: Span, quantities: [Int]) -> List<Label> {
+  proved require own.is_valid() and fits(own, quantities)
+  claim result.size == quantities.size
+  claim every i, quantity in quantities { result[i] == stretched(own).label(quantity) }
+
+  whole = stretched(own)
+  quantities.map(quantity => whole.label(quantity))
 }
 
 // Counts the quantities that differ from the one before, but would share its label.
-fn merges(candidate: Span, sorted: [Int]) -> Int {
-  proved require candidate.is_valid() and every quantity in sorted { candidate.holds(quantity) }
+fn merges(own: Span, sorted: [Int]) -> Size {
+  proved require own.is_valid() and fits(own, sorted) and sorted.is_sorted()
+  claim (result == 0) == separates(own, sorted)
 
+  whole = stretched(own)
   var count = 0
   for i in 1..sorted.size {
-    if sorted[i - 1] != sorted[i] and sorted[i] <= candidate.range(sorted[i - 1]).1 { count += 1 }
+    invariant 0 <= count < i and (count == 0) == separates(own, sorted[..min(i, sorted.size)])
+
+    if sorted[i - 1] < sorted[i] <= whole.range(sorted[i - 1]).1 { count += 1 }
   }
 
   count
 }
 
-// Orders the rungs from the usual one downward, and only then upward, where numbers tend toward 0.
-fn distance(position: Size, usual: Size) -> Int {
-  if position <= usual { usual - position } else { position }
+// Whether a rung may be used for all of the quantities.
+pub spec fn fits(own: Span, quantities: [Int]) -> Bool {
+  own.shows_number or every quantity in quantities { own.holds(quantity) }
+}
+
+// Whether a rung may be used, and would put no quantity in the range of a smaller one.
+pub spec fn separates(own: Span, quantities: [Int]) -> Bool {
+  require own.is_valid()
+
+  fits(own, quantities) and every low in quantities {
+    every high in quantities { high <= low or high > stretched(own).range(low).1 }
+  }
+}
+
+pub spec fn is_laid_out(column: Column, own: Span, quantities: [Int]) -> Bool {
+  require own.is_valid()
+
+  fits(own, quantities)
+    and column.is_distinct == separates(own, quantities)
+    and column.labels.size == quantities.size
+    and every i, quantity in quantities { column.labels[i] == stretched(own).label(quantity) }
+}
+
+spec fn describes(choice: Choice, spans: [Span], sorted: [Int]) -> Bool {
+  require every own in spans { own.is_valid() }
+
+  choice.position < spans.size
+    and fits(spans[choice.position], sorted)
+    and (choice.merged == 0) == separates(spans[choice.position], sorted)
+}
+
+proof fn order_is_ignored(own: Span, a: [Int], b: [Int]) {
+  require own.is_valid() and is_permutation(a, b)
+  claim fits(own, a) == fits(own, b) and separates(own, a) == separates(own, b)
 }

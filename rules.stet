@@ -84,6 +84,76 @@ pub proof fn range_is_exact(ladder: Ladder, quantity: Int, other: Int) {
   span_range_is_exact(ladder.spans[label.rung], quantity, other)
 }
 
+// A column has one rung, and each number in it is its quantity, divided and rounded by that rung.
+// A phrase with no number only appears where the quantity would get it anyway.
+pub proof fn column_uses_one_rung(ladder: Ladder, quantities: [Int], at: Size) {
+  require at < quantities.size and has_column(ladder, quantities)
+
+  spec laid_out = ladder.column(quantities)
+  spec label = laid_out.labels[at]
+
+  claim laid_out.labels.size == quantities.size and label.rung == laid_out.rung
+  claim if label.digits is some(digits) {
+    signed(label, digits) == signed_digits(ladder.rungs()[laid_out.rung], quantities[at])
+  } else {
+    label.is_same_as(ladder.label(quantities[at]))
+  }
+
+  own = ladder.spans[laid_out.rung]
+  prove label == column.stretched(own).label(quantities[at])
+  grid_rounds_as_specified(own.rung, magnitude_of(quantities[at]))
+  if not own.shows_number {
+    prove ladder.position_of(magnitude_of(quantities[at])) == laid_out.rung
+  }
+}
+
+// If a rung with a number gives different quantities different numbers, the column is distinct.
+pub proof fn column_is_distinct_where_possible(ladder: Ladder, quantities: [Int], at: Size) {
+  require at < ladder.rungs().size and ladder.rungs()[at].phrase.contains(`{n}`)
+  require every a in quantities {
+    every b in quantities {
+      a == b or signed_digits(ladder.rungs()[at], a) != signed_digits(ladder.rungs()[at], b)
+    }
+  }
+
+  claim ladder.column(quantities).is_distinct
+
+  own = ladder.spans[at]
+  prove every a in quantities {
+    every b in quantities { b <= a or b > column.stretched(own).range(a).1 }
+  } by {
+    shared_range_shares_digits(own, a, b)
+  }
+
+  prove column.separates(own, quantities)
+}
+
+// In a column that's called distinct, only equal quantities have the same label.
+pub proof fn distinct_column_has_no_twins(ladder: Ladder, quantities: [Int], i: Size, j: Size) {
+  require i < quantities.size and j < quantities.size and quantities[i] < quantities[j]
+  require has_column(ladder, quantities)
+
+  spec laid_out = ladder.column(quantities)
+
+  claim not (laid_out.is_distinct and laid_out.labels[i].is_same_as(laid_out.labels[j]))
+
+  whole = column.stretched(ladder.spans[laid_out.rung])
+  prove laid_out.labels[i] == whole.label(quantities[i])
+    and laid_out.labels[j] == whole.label(quantities[j])
+  span_range_is_exact(whole, quantities[i], quantities[j])
+}
+
+// Whether some rung has a number, or is the one that all of the quantities belong on.
+spec fn has_column(ladder: Ladder, quantities: [Int]) -> Bool {
+  any own in ladder.spans { column.fits(own, quantities) }
+}
+
+spec fn signed_digits(row: Rung, quantity: Int) -> Int {
+  require row.has_valid_numbers()
+
+  if quantity < 0 { -row.rounded(-quantity) } else { row.rounded(quantity) }
+}
+
 spec fn absolute(quantity: Int) -> Int { max(quantity, -quantity) }
 
 spec fn signed(label: Label, value: Int) -> Int {
@@ -116,4 +186,15 @@ proof fn amounts_rise(ladder: Ladder, low: Magnitude, high: Magnitude) {
 proof fn amount_below(row: Rung, digits: Int, threshold: Int) {
   require row.has_valid_numbers() and row.amount(digits) < threshold * ticks_per_whole
   claim digits * row.divisor < threshold * 10.power(row.precision) by { cases row.precision }
+}
+
+proof fn shared_range_shares_digits(own: Span, a: Int, b: Int) {
+  require own.is_valid() and own.shows_number
+  claim if a < b <= column.stretched(own).range(a).1 {
+    signed_digits(own.rung, a) == signed_digits(own.rung, b)
+  }
+
+  span_range_is_exact(column.stretched(own), a, b)
+  grid_rounds_as_specified(own.rung, magnitude_of(a))
+  grid_rounds_as_specified(own.rung, magnitude_of(b))
 }
