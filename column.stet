@@ -36,8 +36,6 @@ pub fn lay_out(spans: [Span], usual: Size, quantities: [Int]) -> Column fails No
   prove every own in spans {
     fits(own, sorted) == fits(own, quantities)
       and separates(own, sorted) == separates(own, quantities)
-  } by {
-    order_is_ignored(own, sorted, quantities)
   }
 
   choice = choose(spans, usual, sorted) else fail NoSharedRung {}
@@ -151,9 +149,4 @@ spec fn describes(choice: Choice, spans: [Span], sorted: [Int]) -> Bool {
   choice.position < spans.size
     and fits(spans[choice.position], sorted)
     and (choice.merged == 0) == separates(spans[choice.position], sorted)
-}
-
-proof fn order_is_ignored(own: Span, a: [Int], b: [Int]) {
-  require own.is_valid() and is_permutation(a, b)
-  claim fits(own, a) == fits(own, b) and separates(own, a) == separates(own, b)
 }

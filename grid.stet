@@ -95,13 +95,9 @@ pub proof fn round_keeps_order(grid: Grid, low: Magnitude, high: Magnitude) {
   require low <= high
   claim grid.round(low) <= grid.round(high)
   claim grid.round(low) * grid.step <= grid.round(high) * grid.step
-
-  round_reaches(grid, high, grid.round(low))
 }
 
 pub proof fn spills_from_spill_point(grid: Grid, threshold: Magnitude, magnitude: Magnitude) {
   claim (magnitude >= grid.spill_point(threshold))
     == (magnitude >= threshold or grid.round(magnitude) * grid.step >= threshold * ticks_per_whole)
-
-  round_reaches(grid, magnitude, (threshold * ticks_per_whole + grid.step - 1) / grid.step)
 }

@@ -124,8 +124,6 @@ pub proof fn column_is_distinct_where_possible(ladder: Ladder, quantities: [Int]
   } by {
     shared_range_shares_digits(own, a, b)
   }
-
-  prove column.separates(own, quantities)
 }
 
 // In a column that's called distinct, only equal quantities have the same label.

@@ -134,7 +134,4 @@ pub proof fn grid_rounds_as_specified(rung: Rung, magnitude: Magnitude) {
   prove grid.reaches(magnitude, digits) and not grid.reaches(magnitude, digits + 1) by {
     cases rung.precision
   }
-
-  round_reaches(grid, magnitude, digits)
-  round_reaches(grid, magnitude, digits + 1)
 }
