@@ -12,3 +12,13 @@
 4. The number that I see is my quantity, divided and rounded as its rung says. One that spilled over is shown as the threshold that it reached.
 5. A column uses one rung, and if any rung that it may use keeps its different values apart, they're kept apart.
 6. Once my table is accepted, every Int gets a label, with no overflow or panic.
+
+## Other rules
+- A phrase with no number still has a divisor, precision and rounding. They decide when it spills over, and the amount that the next rung's first label mustn't fall below.
+- The minus sign goes just before the number, or in front of a phrase that has none: "-3K", "-an hour ago".
+- Numbers have a "." for the decimal point, and no separators between thousands.
+- The singular also applies at a precision above 0, as in "1.0 mile".
+- A rung is refused if a phrase has `{n}` twice, if it has a singular but no `{n}` in its phrase, or if its singular reads like its phrase with another number.
+- Two rungs may give the same text. Each has its own range.
+- In a column, a quantity below the rung's threshold is simply rounded, so it may show as "0.0 million".
+- An empty column uses the first rung, and is distinct.
