@@ -18,7 +18,7 @@
 - The minus sign goes just before the number, or in front of a phrase that has none: "-3K", "-an hour ago".
 - Numbers have a "." for the decimal point, and no separators between thousands.
 - The singular also applies at a precision above 0, as in "1.0 mile".
-- A rung is refused if a phrase has `{n}` twice, if it has a singular but no `{n}` in its phrase, or if its singular reads like its phrase with another number.
+- A rung is refused if a phrase has `{n}` twice, if it has a singular but no `{n}` in its phrase, or if its singular reads like its phrase with another number. "1 km" may be the singular of "{n} km" at any precision, as may "1.0 km" at a precision of 1. Any other spelling, such as "+1 km", counts as another number.
 - Two rungs may give the same text. Each has its own range.
 - In a column, a quantity below the rung's threshold is simply rounded, so it may show as "0.0 million".
 - An empty column uses the first rung, and is distinct.

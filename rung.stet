@@ -77,7 +77,7 @@ fn Rung.is_ambiguous(self, singular: Str, sign: Str) -> Bool {
   (before, after) = @phrase.cut_text(slot)
   suffix = after else return false
   number = text.strip_prefix(before)?.strip_suffix(suffix) else return false
-  number.to_float() is not none and number != "{sign}{one}"
+  number.to_float() is not none and number != "{sign}{one}" and number != "{sign}1"
 }
 
 // A phrase with no number still gets the sign, or -2 years would read the same as 2 years.

@@ -32,6 +32,12 @@ test "a singular is accepted if its words differ, or what's between them is no n
   expect Ladder.new([worded(`in {n} days`, singular)]).label(1).text == singular
 }
 
+test "a singular may leave out the zeros after its 1" {
+  ladder = Ladder.new([worded(`{n} km`, "1 km", 1)])
+  expect [9, 10, 11, -10].map(n => ladder.label(n).text) == ["0.9 km", "1 km", "1.1 km", "-1 km"]
+  expect Ladder.new([worded(`{n} km`, "-1 km", 1)]) fails ambiguous
+}
+
 test "the text of any other quantity is refused as a singular" (quantity: Int, precision: Places) {
   if quantity == 1 { return }
 
