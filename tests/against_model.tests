@@ -16,12 +16,12 @@ fn check_label(rungs: [Rung], ladder: Ladder, quantity: Int) {
 // Checks that a table is accepted just if it's sound, and that each range then holds all of the
 // quantities with its label and no others.
 fn check_table(rungs: [Rung], reach: Int) {
-  ladder = Ladder.new(rungs) catch _ {
-    expect not model.is_sound(rungs)
+  ladder = Ladder.new(rungs) catch refusal {
+    expect not model.is_sound(rungs) and refusal == model.refusal(rungs)
     return
   }
 
-  expect model.is_sound(rungs)
+  expect model.is_sound(rungs) and model.refusal(rungs) is none
 
   var ranges = Map<Reading, (Int, Int)>()
   for quantity in -reach..=reach {
@@ -57,9 +57,11 @@ test "huge tables agree with the model" (first: HugeRow, rest: List<HugeRow>, qu
   for size in 1..=all_rungs.size {
     rungs = all_rungs[..size]
     ladder = Ladder.new(rungs) catch refusal {
-      expect size > 1 and refusal.flaw is :never_used | :steps_backward
+      expect refusal == model.refusal(rungs)
       return
     }
+
+    expect model.refusal(rungs) is none
 
     threshold = rungs[size - 1].threshold
     for probe in [
@@ -71,6 +73,23 @@ test "huge tables agree with the model" (first: HugeRow, rest: List<HugeRow>, qu
       Int.max_value(),
     ] {
       check_label(rungs, ladder, probe)
+    }
+  }
+}
+
+// Generated tables are seldom sound where two fine precisions meet, and these always are.
+test "a unit that begins at 1 is accepted at any precision, after any other" {
+  rounding = each(Rounding.all)
+  for low in 0..=18 {
+    for high in 0..=18 {
+      rungs = [
+        Rung { threshold: 0, phrase: `{n} m` },
+        Rung { threshold: 1000, divisor: 1000, precision: low, rounding, phrase: `{n} km` },
+        Rung { threshold: 1_000_000, divisor: 1_000_000, precision: high, phrase: `{n} Mm` },
+      ]
+
+      ladder = Ladder.new(rungs)
+      for probe in [999, 1000, 999_499, 999_999, 1_000_000] { check_label(rungs, ladder, probe) }
     }
   }
 }

@@ -1,6 +1,6 @@
 // A slow version of the specification, which shares no code with the package. It rounds by looking
 // at remainders, and climbs the ladder one rung at a time.
-import ladder { Rounding, Rung }
+import ladder { InvalidRung, Rounding, Rung }
 
 pub data Reading { rung: Int, text: Text }
 
@@ -70,6 +70,37 @@ pub fn is_sound(rungs: [Rung]) -> Bool {
   }
 
   used.size == rungs.size
+}
+
+// Returns the first reason to refuse a table of well-formed rungs. Unlike `is_sound`, it only looks
+// at the two sides of each boundary, so its thresholds can be huge.
+pub fn refusal(rungs: [Rung]) -> InvalidRung? {
+  for position, rung in rungs {
+    if climb(rungs[position..], rung.threshold).0 > 0 {
+      return InvalidRung { position, flaw: :never_used }
+    }
+
+    if position == 0 { continue }
+
+    // Bisects for the last quantity that stays on the rung before.
+    before = rungs[position - 1]
+    var stays = before.threshold, leaves = rung.threshold
+    while leaves - stays > 1 {
+      middle = stays + (leaves - stays) / 2
+      if climb([before, rung], middle).0 == 0 { stays = middle } else { leaves = middle }
+    }
+
+    if shown_amount(rung, rung.threshold) < shown_amount(before, stays) {
+      return InvalidRung { position, flaw: :steps_backward }
+    }
+  }
+
+  none
+}
+
+// The amount that a magnitude is shown as, times 10^18.
+fn shown_amount(rung: Rung, magnitude: Int) -> i128 {
+  rounded(rung, magnitude) * rung.divisor * 10.pow(18 - rung.precision)
 }
 
 // Returns a quantity's text in a column that uses a rung, or none if that rung would be untrue.

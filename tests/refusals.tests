@@ -32,6 +32,15 @@ test "99 days can't be followed by 3 months, but 90 days can" {
   expect Ladder.new([rung(0), rung(91, 30)]).label(91).text == "3"
 }
 
+test "a later rung may be as precise as the one before" {
+  lengths = Ladder.new([
+    Rung { threshold: 0, phrase: `{n} m` },
+    Rung { threshold: 1000, divisor: 1000, precision: 3, phrase: `{n} km` },
+  ])
+
+  expect [999, 1000, 1001].map(n => lengths.label(n).text) == ["999 m", "1.000 km", "1.001 km"]
+}
+
 test "a refusal says which rung is wrong, and why" {
   _ = Ladder.new([rung(0), rung(10, 0)]) catch refusal {
     expect "{refusal}" == "rung 1: its divisor must be at least 1"
