@@ -1,6 +1,6 @@
 // Chooses one rung for several quantities.
 import ./grid { max_magnitude }
-import ./span { Label, Span, magnitude_of }
+import ./span { Label, Span, alike_in_between, magnitude_of }
 
 pub data Column {
   // The position of the rung that every label uses.
@@ -98,7 +98,7 @@ fn can_label_all(own: Span, quantities: [Int]) -> Bool {
 fn label_all(own: Span, quantities: [Int]) -> List<Label> {
   proved require own.is_valid() and fits(own, quantities)
   claim result.size == quantities.size
-  claim every i, quantity in quantities { result[i] == stretched(own).label(quantity) }
+  claim every i, quantity in quantities { stretched(own).gives(quantity, result[i]) }
 
   whole = stretched(own)
   quantities.map(quantity => whole.label(quantity))
@@ -114,6 +114,12 @@ fn merges(own: Span, sorted: [Int]) -> Size {
   for i in 1..sorted.size {
     invariant 0 <= count < i and (count == 0) == separates(own, sorted[..min(i, sorted.size)])
 
+    prove every low in sorted[..i] {
+      if whole.is_alike(low, sorted[i]) { whole.is_alike(sorted[i - 1], sorted[i]) }
+    } by {
+      alike_in_between(whole, low, sorted[i - 1], sorted[i])
+    }
+
     if sorted[i - 1] < sorted[i] <= whole.range(sorted[i - 1]).1 { count += 1 }
   }
 
@@ -125,12 +131,12 @@ pub spec fn fits(own: Span, quantities: [Int]) -> Bool {
   own.shows_number or every quantity in quantities { own.holds(quantity) }
 }
 
-// Whether a rung may be used, and would put no quantity in the range of a smaller one.
+// Whether a rung may be used, and would give different quantities different labels.
 pub spec fn separates(own: Span, quantities: [Int]) -> Bool {
   require own.is_valid()
 
   fits(own, quantities) and every low in quantities {
-    every high in quantities { high <= low or high > stretched(own).range(low).1 }
+    every high in quantities { high <= low or not stretched(own).is_alike(low, high) }
   }
 }
 
@@ -140,7 +146,7 @@ pub spec fn is_laid_out(column: Column, own: Span, quantities: [Int]) -> Bool {
   fits(own, quantities)
     and column.is_distinct == separates(own, quantities)
     and column.labels.size == quantities.size
-    and every i, quantity in quantities { column.labels[i] == stretched(own).label(quantity) }
+    and every i, quantity in quantities { stretched(own).gives(quantity, column.labels[i]) }
 }
 
 spec fn describes(choice: Choice, spans: [Span], sorted: [Int]) -> Bool {

@@ -12,7 +12,7 @@ import ./grid {
   Magnitude, max_magnitude, round_keeps_order, spills_from_spill_point, ticks_per_whole,
 }
 import ./rung { grid_rounds_as_specified }
-import ./span { Span, magnitude_of, span_range_is_exact }
+import ./span { Span, magnitude_of }
 
 pub type Rounding = grid.Rounding
 pub type Rung = rung.Rung

@@ -80,8 +80,6 @@ pub proof fn range_is_exact(ladder: Ladder, quantity: Int, other: Int) {
   spec label = ladder.label(quantity)
 
   claim (label.first <= other <= label.last) == ladder.label(other).is_same_as(label)
-
-  span_range_is_exact(ladder.spans[label.rung], quantity, other)
 }
 
 // A column has one rung, and each number in it is its quantity, divided and rounded by that rung.
@@ -100,7 +98,7 @@ pub proof fn column_uses_one_rung(ladder: Ladder, quantities: [Int], at: Size) {
   }
 
   own = ladder.spans[laid_out.rung]
-  prove label == column.stretched(own).label(quantities[at])
+  prove column.stretched(own).gives(quantities[at], label)
   grid_rounds_as_specified(own.rung, magnitude_of(quantities[at]))
   if not own.shows_number {
     prove ladder.position_of(magnitude_of(quantities[at])) == laid_out.rung
@@ -120,9 +118,9 @@ pub proof fn column_is_distinct_where_possible(ladder: Ladder, quantities: [Int]
 
   own = ladder.spans[at]
   prove every a in quantities {
-    every b in quantities { b <= a or b > column.stretched(own).range(a).1 }
+    every b in quantities { b <= a or not column.stretched(own).is_alike(a, b) }
   } by {
-    shared_range_shares_digits(own, a, b)
+    alike_share_digits(own, a, b)
   }
 }
 
@@ -136,9 +134,8 @@ pub proof fn distinct_column_has_no_twins(ladder: Ladder, quantities: [Int], i: 
   claim not (laid_out.is_distinct and laid_out.labels[i].is_same_as(laid_out.labels[j]))
 
   whole = column.stretched(ladder.spans[laid_out.rung])
-  prove laid_out.labels[i] == whole.label(quantities[i])
-    and laid_out.labels[j] == whole.label(quantities[j])
-  span_range_is_exact(whole, quantities[i], quantities[j])
+  prove whole.gives(quantities[i], laid_out.labels[i])
+    and whole.gives(quantities[j], laid_out.labels[j])
 }
 
 // Whether some rung has a number, or is the one that all of the quantities belong on.
@@ -186,13 +183,12 @@ proof fn amount_below(row: Rung, digits: Int, threshold: Int) {
   claim digits * row.divisor < threshold * 10.power(row.precision) by { cases row.precision }
 }
 
-proof fn shared_range_shares_digits(own: Span, a: Int, b: Int) {
+proof fn alike_share_digits(own: Span, a: Int, b: Int) {
   require own.is_valid() and own.shows_number
-  claim if a < b <= column.stretched(own).range(a).1 {
+  claim if column.stretched(own).is_alike(a, b) {
     signed_digits(own.rung, a) == signed_digits(own.rung, b)
   }
 
-  span_range_is_exact(column.stretched(own), a, b)
   grid_rounds_as_specified(own.rung, magnitude_of(a))
   grid_rounds_as_specified(own.rung, magnitude_of(b))
 }

@@ -44,6 +44,7 @@ pub fn Span.amount(self, magnitude: Magnitude) -> i128 { @mark(magnitude) * @gri
 
 pub fn Span.label(self, quantity: Int) -> Label {
   proved require @is_valid() and @holds(quantity)
+  claim @gives(quantity, result)
 
   mark = @mark(magnitude_of(quantity))
   (first, last) = @range(quantity)
@@ -61,7 +62,13 @@ pub fn Span.label(self, quantity: Int) -> Label {
 // Returns the least and the greatest quantity that have the same label as this one.
 pub fn Span.range(self, quantity: Int) -> (Int, Int) {
   proved require @is_valid() and @holds(quantity)
-  claim result.0 <= quantity <= result.1
+  claim result.0 <= quantity <= result.1 and (result.1 < 0) == @shows_minus(quantity)
+  claim every other: Int {
+    (result.0 <= other <= result.1) == @is_alike(quantity, other)
+  } by {
+    round_reaches(@grid, max(magnitude_of(other), @threshold), @mark(magnitude_of(quantity)))
+    round_reaches(@grid, max(magnitude_of(other), @threshold), @mark(magnitude_of(quantity)) + 1)
+  }
 
   (least, greatest) = @magnitudes_like(magnitude_of(quantity))
   if quantity < 0 and least > 0 { return (Int(-greatest), Int(-least)) }
@@ -94,17 +101,47 @@ pub spec fn Span.is_valid(self) -> Bool {
 
 pub spec fn Span.holds(self, quantity: Int) -> Bool { @first <= max(quantity, -quantity) <= @last }
 
+// A negative quantity has a minus sign, unless its label is that of 0.
+pub spec fn Span.shows_minus(self, quantity: Int) -> Bool {
+  require @holds(quantity)
+
+  quantity < 0 and (@first > 0 or (@shows_number and @mark(-quantity) > 0))
+}
+
+pub spec fn Span.digits(self, quantity: Int) -> Int? {
+  require @holds(quantity)
+
+  if @shows_number { @mark(max(quantity, -quantity)) } else { none }
+}
+
+// Whether this span gives two quantities the same sign and digits.
+pub spec fn Span.is_alike(self, quantity: Int, other: Int) -> Bool {
+  @holds(quantity)
+    and @holds(other)
+    and @shows_minus(quantity) == @shows_minus(other)
+    and @digits(quantity) == @digits(other)
+}
+
+// Whether a label is the right one for a quantity. Claims about a column use this and not `label`,
+// so that they needn't assume that a call returns.
+pub spec fn Span.gives(self, quantity: Int, label: Label) -> Bool {
+  @holds(quantity)
+    and label.rung == @position
+    and label.is_negative == @shows_minus(quantity)
+    and label.digits == @digits(quantity)
+    and every other: Int {
+      (label.first <= other <= label.last) == @is_alike(quantity, other)
+    }
+}
+
 // Whether two labels have the same rung, sign and number, from which their text is made.
 pub spec fn Label.is_same_as(self, other: Label) -> Bool {
   @rung == other.rung and @is_negative == other.is_negative and @digits == other.digits
 }
 
-pub proof fn span_range_is_exact(own: Span, quantity: Int, other: Int) {
-  require own.is_valid() and own.holds(quantity)
-  claim (own.label(quantity).first <= other <= own.label(quantity).last)
-    == (own.holds(other) and own.label(other).is_same_as(own.label(quantity)))
+pub proof fn alike_in_between(own: Span, low: Int, middle: Int, high: Int) {
+  require own.is_valid()
+  claim if low <= middle <= high and own.is_alike(low, high) { own.is_alike(middle, high) }
 
-  mark = own.mark(magnitude_of(quantity))
-  round_reaches(own.grid, max(magnitude_of(other), own.threshold), mark)
-  round_reaches(own.grid, max(magnitude_of(other), own.threshold), mark + 1)
+  if own.is_alike(low, high) { prove own.range(high).0 <= low }
 }
