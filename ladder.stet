@@ -32,6 +32,7 @@ InvalidRung is Shown {
 pub type Ladder { spans: List<Span> }
   claim @spans.size > 0 and @spans[@spans.size - 1].last == max_magnitude
   claim is_chain(@spans) and is_rising(@spans)
+  claim every own in @spans { own.rung.has_clear_wording() }
 
 // The thresholds must rise from 0. Fails if a rung is malformed or could never be used, or if the
 // table would show a larger quantity as a smaller one.
@@ -84,7 +85,9 @@ fn Ladder.position_of(self, magnitude: Magnitude) -> Size {
 
 // Makes the checks that don't depend on rounding.
 fn check_rungs(rungs: [Rung]) fails InvalidRung {
-  claim if succeeds { is_checked(rungs) }
+  claim if succeeds {
+    is_checked(rungs) and every row in rungs { row.has_clear_wording() }
+  }
 
   if rungs.first()?.threshold != 0 { fail InvalidRung { position: 0, flaw: :not_from_zero } }
 

@@ -17,6 +17,13 @@ pub proof fn number_is_the_rounded_quantity(ladder: Ladder, quantity: Int) {
   grid_rounds_as_specified(row, max(magnitude_of(quantity), row.threshold))
 }
 
+// The text is the rung's wording of the label's own sign and digits.
+pub proof fn text_shows_the_number(ladder: Ladder, quantity: Int) {
+  spec label = ladder.label(quantity)
+
+  claim is_worded_by(label, ladder.rungs()[label.rung])
+}
+
 // A quantity is on a rung if it gets to that rung's threshold, and doesn't get to the next.
 pub proof fn spills_exactly_when_it_rounds_up(ladder: Ladder, quantity: Int) {
   spec rungs = ladder.rungs()
@@ -82,8 +89,8 @@ pub proof fn range_is_exact(ladder: Ladder, quantity: Int, other: Int) {
   claim (label.first <= other <= label.last) == ladder.label(other).is_same_as(label)
 }
 
-// A column has one rung, and each number in it is its quantity, divided and rounded by that rung.
-// A phrase with no number only appears where the quantity would get it anyway.
+// A column has one rung, and each text in it shows its quantity, divided and rounded by that rung,
+// and never as "-0". A phrase with no number only appears where the quantity would get it anyway.
 pub proof fn column_uses_one_rung(ladder: Ladder, quantities: [Int], at: Size) {
   require at < quantities.size and has_column(ladder, quantities)
 
@@ -91,8 +98,10 @@ pub proof fn column_uses_one_rung(ladder: Ladder, quantities: [Int], at: Size) {
   spec label = laid_out.labels[at]
 
   claim laid_out.labels.size == quantities.size and label.rung == laid_out.rung
+  claim is_worded_by(label, ladder.rungs()[laid_out.rung])
   claim if label.digits is some(digits) {
     signed(label, digits) == signed_digits(ladder.rungs()[laid_out.rung], quantities[at])
+      and not (label.is_negative and digits == 0)
   } else {
     label.is_same_as(ladder.label(quantities[at]))
   }
@@ -141,6 +150,16 @@ pub proof fn distinct_column_has_no_twins(ladder: Ladder, quantities: [Int], i: 
 // Whether some rung has a number, or is the one that all of the quantities belong on.
 spec fn has_column(ladder: Ladder, quantities: [Int]) -> Bool {
   any own in ladder.spans { column.fits(own, quantities) }
+}
+
+spec fn is_worded_by(label: Label, row: Rung) -> Bool {
+  require row.has_valid_numbers()
+
+  if label.digits is some(digits) {
+    label.text == row.wording(label.is_negative, digits)
+  } else {
+    label.text == if label.is_negative { "-" + row.phrase } else { row.phrase }
+  }
 }
 
 spec fn signed_digits(row: Rung, quantity: Int) -> Int {

@@ -32,7 +32,7 @@ pub table Flaw            | explanation: Str {
 
 // Returns what's wrong with this rung by itself, if anything.
 internal fn Rung.flaw(self) -> Flaw? {
-  claim if result is none { @has_valid_numbers() }
+  claim if result is none { @has_valid_numbers() and @has_clear_wording() }
 
   if @divisor < 1 { return :divisor_not_positive }
   if not (0 <= @precision <= max_precision) { return :precision_out_of_range }
@@ -58,6 +58,7 @@ internal fn Rung.shows_number(self) -> Bool { @phrase.contains(slot) }
 // Words a number that's given without its decimal point, so that 12 is 1.2 at a precision of 1.
 internal fn Rung.text(self, is_negative: Bool, digits: i128) -> Text {
   require 0 <= @precision <= max_precision, digits >= 0
+  claim result == @wording(is_negative, digits)
 
   sign = if is_negative { "-" } else { "" }
   number = decimal(digits, @precision)
@@ -82,12 +83,15 @@ fn Rung.is_ambiguous(self, singular: Str, sign: Str) -> Bool {
 
 // A phrase with no number still gets the sign, or -2 years would read the same as 2 years.
 fn fill(phrase: Str, sign: Str, number: Str) -> Text {
+  claim result == filled(phrase, sign, number)
+
   (before, after) = phrase.cut_text(slot)
   if after is some(suffix) { "{before}{sign}{number}{suffix}" } else { "{sign}{phrase}" }
 }
 
 fn decimal(digits: i128, precision: Int) -> Text {
   require 0 <= precision <= max_precision, digits >= 0
+  claim result == fixed_point_text(digits, precision)
 
   if precision == 0 { return "{digits}" }
   one = 10.pow(precision)
@@ -99,6 +103,8 @@ fn decimal(digits: i128, precision: Int) -> Text {
 pub spec fn Rung.has_valid_numbers(self) -> Bool {
   @divisor >= 1 and 0 <= @precision <= max_precision
 }
+
+pub spec fn Rung.has_clear_wording(self) -> Bool { @singular is none or @phrase.contains(`{n}`) }
 
 // The digits of a magnitude that's divided and rounded as this rung says.
 pub spec fn Rung.rounded(self, magnitude: Int) -> Int {
@@ -123,6 +129,29 @@ pub spec fn Rung.amount(self, digits: Int) -> Int {
   require @has_valid_numbers()
 
   digits * (@divisor * 10.power(max_precision - @precision))
+}
+
+// The text for a sign and some digits: the number to this rung's precision, in the singular if it's
+// exactly one, and otherwise in the phrase.
+pub spec fn Rung.wording(self, is_negative: Bool, digits: Int) -> [u8] {
+  require 0 <= @precision <= max_precision
+
+  number = fixed_point_text(digits, @precision)
+  if @singular is some(singular) and digits == 10.power(@precision) {
+    filled(singular, sign_text(is_negative), number)
+  } else {
+    filled(@phrase, sign_text(is_negative), number)
+  }
+}
+
+spec fn sign_text(is_negative: Bool) -> [u8] {
+  if is_negative { "-" } else { "" }
+}
+
+// The signed number takes the place of the first {n}. If there's none, the sign goes in front.
+spec fn filled(phrase: [u8], sign: [u8], number: [u8]) -> [u8] {
+  at = phrase.find_bytes(`{n}`) else return sign + phrase
+  phrase[..at] + sign + number + phrase[at + 3..]
 }
 
 pub proof fn grid_rounds_as_specified(rung: Rung, magnitude: Magnitude) {

@@ -125,10 +125,13 @@ pub spec fn Span.is_alike(self, quantity: Int, other: Int) -> Bool {
 // Whether a label is the right one for a quantity. Claims about a column use this and not `label`,
 // so that they needn't assume that a call returns.
 pub spec fn Span.gives(self, quantity: Int, label: Label) -> Bool {
+  require @rung.has_valid_numbers()
+
   @holds(quantity)
     and label.rung == @position
     and label.is_negative == @shows_minus(quantity)
     and label.digits == @digits(quantity)
+    and label.text == @rung.wording(label.is_negative, @mark(max(quantity, -quantity)))
     and every other: Int {
       (label.first <= other <= label.last) == @is_alike(quantity, other)
     }
