@@ -11,7 +11,7 @@ import ./column
 import ./grid {
   Magnitude, max_magnitude, round_keeps_order, spills_from_spill_point, ticks_per_whole,
 }
-import ./rung { grid_rounds_as_specified }
+import ./rung { grid_rounds_as_specified, wordings_differ }
 import ./span { Span, magnitude_of }
 
 pub type Rounding = grid.Rounding

@@ -83,10 +83,19 @@ pub proof fn larger_never_shows_as_smaller(ladder: Ladder, smaller: Int, larger:
   amounts_rise(ladder, magnitude_of(larger), magnitude_of(smaller))
 }
 
+// A range holds the quantities with the same rung, sign and digits, and these are the ones with the
+// same rung and text.
 pub proof fn range_is_exact(ladder: Ladder, quantity: Int, other: Int) {
   spec label = ladder.label(quantity)
+  spec others = ladder.label(other)
 
-  claim (label.first <= other <= label.last) == ladder.label(other).is_same_as(label)
+  claim (label.first <= other <= label.last) == others.is_same_as(label)
+  claim (label.first <= other <= label.last)
+    == (others.rung == label.rung and others.text == label.text)
+
+  if others.rung == label.rung {
+    text_tells_apart(ladder.spans[label.rung], quantity, label, other, others)
+  }
 }
 
 // A column has one rung, and each text in it shows its quantity, divided and rounded by that rung,
@@ -133,7 +142,7 @@ pub proof fn column_is_distinct_where_possible(ladder: Ladder, quantities: [Int]
   }
 }
 
-// In a column that's called distinct, only equal quantities have the same label.
+// In a column that's called distinct, only equal quantities have the same label, or text.
 pub proof fn distinct_column_has_no_twins(ladder: Ladder, quantities: [Int], i: Size, j: Size) {
   require i < quantities.size and j < quantities.size and quantities[i] < quantities[j]
   require has_column(ladder, quantities)
@@ -141,10 +150,12 @@ pub proof fn distinct_column_has_no_twins(ladder: Ladder, quantities: [Int], i: 
   spec laid_out = ladder.column(quantities)
 
   claim not (laid_out.is_distinct and laid_out.labels[i].is_same_as(laid_out.labels[j]))
+  claim not (laid_out.is_distinct and laid_out.labels[i].text == laid_out.labels[j].text)
 
   whole = column.stretched(ladder.spans[laid_out.rung])
   prove whole.gives(quantities[i], laid_out.labels[i])
     and whole.gives(quantities[j], laid_out.labels[j])
+  text_tells_apart(whole, quantities[i], laid_out.labels[i], quantities[j], laid_out.labels[j])
 }
 
 // Whether some rung has a number, or is the one that all of the quantities belong on.
@@ -210,4 +221,18 @@ proof fn alike_share_digits(own: Span, a: Int, b: Int) {
 
   grid_rounds_as_specified(own.rung, magnitude_of(a))
   grid_rounds_as_specified(own.rung, magnitude_of(b))
+}
+
+proof fn text_tells_apart(own: Span, a: Int, a_label: Label, b: Int, b_label: Label) {
+  require own.is_valid() and own.rung.has_clear_wording()
+  require own.gives(a, a_label) and own.gives(b, b_label)
+  claim (a_label.text == b_label.text) == own.is_alike(a, b)
+
+  wordings_differ(
+    own.rung,
+    a_label.is_negative,
+    own.mark(magnitude_of(a)),
+    b_label.is_negative,
+    own.mark(magnitude_of(b)),
+  )
 }

@@ -1,4 +1,7 @@
 // One row of the user's table: what makes it unusable, and how it words a number.
+
+part proofs/rung
+
 import ./grid { Grid, Magnitude, Rounding, max_precision, round_reaches }
 
 const slot = `{n}`
@@ -72,13 +75,33 @@ internal fn Rung.text(self, is_negative: Bool, digits: i128) -> Text {
 // Whether the singular could be taken for the phrase with some other number in it.
 fn Rung.is_ambiguous(self, singular: Str, sign: Str) -> Bool {
   require 0 <= @precision <= max_precision
+  claim if @spells_another_number(singular, sign) { result }
 
   one = decimal(10.pow(@precision), @precision)
   text = fill(singular, sign, one)
-  (before, after) = @phrase.cut_text(slot)
-  suffix = after else return false
-  number = text.strip_prefix(before)?.strip_suffix(suffix) else return false
-  number.to_float() is not none and number != "{sign}{one}" and number != "{sign}1"
+  number = match_slot(@phrase, text) else return false
+  is_number(number) and number != "{sign}{one}" and number != "{sign}1"
+}
+
+// Returns what a text has in place of the phrase's {n}, or none if their other words differ.
+fn match_slot(phrase: Str, text: Str) -> Str? {
+  claim result == in_slot(phrase, text)
+
+  (before, after) = phrase.cut_text(slot)
+  text.strip_prefix(before)?.strip_suffix(try after)
+}
+
+// A float covers other spellings, such as "+.5" and "1e3". The kind that a label has is looked for
+// directly, since that can be proved for any number of digits.
+fn is_number(text: Str) -> Bool {
+  claim if is_numeral(text) { result }
+
+  (whole, fraction) = text.trim_prefix("-").cut('.')
+  (is_digits(whole) and is_digits(fraction else "0")) or text.to_float() is not none
+}
+
+fn is_digits(text: Str) -> Bool {
+  not text.is_empty() and text.bytes.all(byte => byte.is_digit())
 }
 
 // A phrase with no number still gets the sign, or -2 years would read the same as 2 years.
@@ -104,7 +127,17 @@ pub spec fn Rung.has_valid_numbers(self) -> Bool {
   @divisor >= 1 and 0 <= @precision <= max_precision
 }
 
-pub spec fn Rung.has_clear_wording(self) -> Bool { @singular is none or @phrase.contains(`{n}`) }
+// Whether the singular, if there is one, stands for a number and is never the text of another.
+pub spec fn Rung.has_clear_wording(self) -> Bool {
+  opaque
+
+  claim if result { @singular is none or @phrase.contains(`{n}`) }
+
+  singular = @singular else return true
+  @phrase.contains(`{n}`)
+    and not @spells_another_number(singular, "")
+    and not @spells_another_number(singular, "-")
+}
 
 // The digits of a magnitude that's divided and rounded as this rung says.
 pub spec fn Rung.rounded(self, magnitude: Int) -> Int {

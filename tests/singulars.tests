@@ -27,6 +27,10 @@ test "a number that the rung would spell differently still reads like one" {
   expect Ladder.new([worded(`in {n} days`, "in {number} days", 1)]) fails ambiguous
 }
 
+test "so does a number that's too large for a float" {
+  expect Ladder.new([worded(`{n}`, "9".repeat(400))]) fails ambiguous
+}
+
 test "a singular is accepted if its words differ, or what's between them is no number" {
   singular = each("in a day", "in 24 hours", "on 7 days", "in no days", "in 1-2 days", "in  days")
   expect Ladder.new([worded(`in {n} days`, singular)]).label(1).text == singular
