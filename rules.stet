@@ -123,6 +123,52 @@ pub proof fn column_uses_one_rung(ladder: Ladder, quantities: [Int], at: Size) {
   }
 }
 
+// In a column, a range holds the quantities that the column's rung rounds to the same number,
+// whether or not they're in the column. A phrase with no number has the range that it would have by
+// itself.
+pub proof fn column_range_is_exact(ladder: Ladder, quantities: [Int], at: Size, other: Int) {
+  require at < quantities.size and has_column(ladder, quantities)
+
+  spec laid_out = ladder.column(quantities)
+  spec label = laid_out.labels[at]
+  spec row = ladder.rungs()[laid_out.rung]
+
+  claim (label.first <= other <= label.last)
+    == if row.phrase.contains(`{n}`) {
+      signed_digits(row, other) == signed_digits(row, quantities[at])
+    } else {
+      ladder.label(other).is_same_as(label)
+    }
+
+  own = ladder.spans[laid_out.rung]
+  prove column.stretched(own).gives(quantities[at], label)
+  if own.shows_number { alike_share_digits(own, quantities[at], other) }
+}
+
+// If a column is laid out again with the same rung, a cell's text changes just if its new quantity
+// is outside its old range.
+pub proof fn column_text_changes_outside_range(
+  ladder: Ladder,
+  earlier: [Int],
+  i: Size,
+  later: [Int],
+  j: Size,
+) {
+  require i < earlier.size and has_column(ladder, earlier)
+  require j < later.size and has_column(ladder, later)
+
+  spec was = ladder.column(earlier).labels[i]
+  spec now = ladder.column(later).labels[j]
+
+  claim if was.rung == now.rung {
+    (was.first <= later[j] <= was.last) == (was.text == now.text)
+  }
+
+  if was.rung == now.rung {
+    text_tells_apart(column.stretched(ladder.spans[was.rung]), earlier[i], was, later[j], now)
+  }
+}
+
 // If a rung with a number gives different quantities different numbers, the column is distinct.
 pub proof fn column_is_distinct_where_possible(ladder: Ladder, quantities: [Int], at: Size) {
   require at < ladder.rungs().size and ladder.rungs()[at].phrase.contains(`{n}`)
@@ -215,9 +261,8 @@ proof fn amount_below(row: Rung, digits: Int, threshold: Int) {
 
 proof fn alike_share_digits(own: Span, a: Int, b: Int) {
   require own.is_valid() and own.shows_number
-  claim if column.stretched(own).is_alike(a, b) {
-    signed_digits(own.rung, a) == signed_digits(own.rung, b)
-  }
+  claim column.stretched(own).is_alike(a, b)
+    == (signed_digits(own.rung, a) == signed_digits(own.rung, b))
 
   grid_rounds_as_specified(own.rung, magnitude_of(a))
   grid_rounds_as_specified(own.rung, magnitude_of(b))

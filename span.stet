@@ -17,10 +17,18 @@ pub data Label {
 }
 
 // Returns the quantity at which a rising count gets another label, or none if no Int does.
-pub fn Label.next_change(self) -> Int? { @last.checked_add(1) }
+pub fn Label.next_change(self) -> Int? {
+  claim if @last < Int.max_value() { result == @last + 1 } else { result is none }
+
+  @last.checked_add(1)
+}
 
 // Returns the quantity at which a falling count gets another label, or none if no Int does.
-pub fn Label.previous_change(self) -> Int? { @first.checked_sub(1) }
+pub fn Label.previous_change(self) -> Int? {
+  claim if @first > Int.min_value() { result == @first - 1 } else { result is none }
+
+  @first.checked_sub(1)
+}
 
 // The magnitudes from `first` up to `threshold` have spilled over from the rung before.
 pub data Span {
