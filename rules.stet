@@ -98,6 +98,17 @@ pub proof fn range_is_exact(ladder: Ladder, quantity: Int, other: Int) {
   }
 }
 
+// The rules for a column say that a quantity belongs on a rung if it would get that rung by itself.
+pub proof fn belongs_on_its_own_rung(ladder: Ladder, quantity: Int, at: Size) {
+  require at < ladder.rungs().size
+  claim belongs_on(ladder, at, quantity) == (ladder.label(quantity).rung == at)
+}
+
+// A column only fails if no rung has a number, and its quantities don't all belong on one rung.
+pub proof fn column_fails_only_without_a_rung(ladder: Ladder, quantities: [Int]) {
+  claim (ladder.column(quantities) succeeds) == has_column(ladder, quantities)
+}
+
 // A column has one rung, and each text in it shows its quantity, divided and rounded by that rung,
 // and never as "-0". A phrase with no number only appears where the quantity would get it anyway.
 pub proof fn column_uses_one_rung(ladder: Ladder, quantities: [Int], at: Size) {
@@ -188,6 +199,41 @@ pub proof fn column_is_distinct_where_possible(ladder: Ladder, quantities: [Int]
   }
 }
 
+// So it is if they all belong on a rung with no number, which can only keep them apart by its sign.
+// The first rung can't, since it has the label of 0.
+pub proof fn column_is_distinct_by_sign(ladder: Ladder, quantities: [Int], at: Size) {
+  require 0 < at < ladder.rungs().size and not ladder.rungs()[at].phrase.contains(`{n}`)
+  require every a in quantities {
+    belongs_on(ladder, at, a) and every b in quantities { a == b or (a < 0) != (b < 0) }
+  }
+
+  claim ladder.column(quantities).is_distinct
+
+  prove column.separates(ladder.spans[at], quantities)
+}
+
+// A column that isn't called distinct really does give two different quantities the same text.
+pub proof fn indistinct_column_has_twins(ladder: Ladder, quantities: [Int]) {
+  require has_column(ladder, quantities)
+
+  spec laid_out = ladder.column(quantities)
+
+  claim laid_out.is_distinct or any i, a in quantities {
+    any j, b in quantities {
+      a != b and laid_out.labels[i].text == laid_out.labels[j].text
+    }
+  }
+
+  whole = column.stretched(ladder.spans[laid_out.rung])
+  prove every i, a in quantities {
+    every j, b in quantities {
+      (laid_out.labels[i].text == laid_out.labels[j].text) == whole.is_alike(a, b)
+    }
+  } by {
+    text_tells_apart(whole, a, laid_out.labels[i], b, laid_out.labels[j])
+  }
+}
+
 // In a column that's called distinct, only equal quantities have the same label, or text.
 pub proof fn distinct_column_has_no_twins(ladder: Ladder, quantities: [Int], i: Size, j: Size) {
   require i < quantities.size and j < quantities.size and quantities[i] < quantities[j]
@@ -206,7 +252,16 @@ pub proof fn distinct_column_has_no_twins(ladder: Ladder, quantities: [Int], i: 
 
 // Whether some rung has a number, or is the one that all of the quantities belong on.
 spec fn has_column(ladder: Ladder, quantities: [Int]) -> Bool {
-  any own in ladder.spans { column.fits(own, quantities) }
+  any at, own in ladder.spans {
+    own.rung.phrase.contains(`{n}`)
+      or every quantity in quantities { belongs_on(ladder, at, quantity) }
+  }
+}
+
+spec fn belongs_on(ladder: Ladder, at: Int, quantity: Int) -> Bool {
+  require 0 <= at < ladder.spans.size
+
+  ladder.spans[at].holds(quantity)
 }
 
 spec fn is_worded_by(label: Label, row: Rung) -> Bool {
