@@ -38,6 +38,7 @@ pub type Ladder { spans: List<Span> }
 // table would show a larger quantity as a smaller one.
 pub fn Ladder.new(rungs: [Rung]) -> Ladder fails InvalidRung {
   claim if succeeds { result.rungs() == rungs }
+  claim if fails refusal { is_justified(refusal, rungs) }
 
   check_rungs(rungs)
 
@@ -48,8 +49,13 @@ pub fn Ladder.new(rungs: [Rung]) -> Ladder fails InvalidRung {
     invariant position == 0 or spans[position - 1].last + 1 == start_of(rungs, position)
 
     next = span_at(rungs, position)
-    if next.last < next.threshold { fail InvalidRung { position, flaw: :never_used } }
+    if next.last < next.threshold {
+      proof empty_span_is_never_used(rungs, position)
+      fail InvalidRung { position, flaw: :never_used }
+    }
+
     if spans.last() is some(before) and next.amount(next.first) < before.amount(before.last) {
+      proof lower_start_steps_backward(before, next)
       fail InvalidRung { position, flaw: :steps_backward }
     }
 
@@ -88,6 +94,8 @@ fn check_rungs(rungs: [Rung]) fails InvalidRung {
   claim if succeeds {
     is_checked(rungs) and every row in rungs { row.has_clear_wording() }
   }
+
+  claim if fails refusal { is_justified(refusal, rungs) }
 
   if rungs.first()?.threshold != 0 { fail InvalidRung { position: 0, flaw: :not_from_zero } }
 

@@ -250,6 +250,39 @@ pub proof fn distinct_column_has_no_twins(ladder: Ladder, quantities: [Int], i: 
   text_tells_apart(whole, quantities[i], laid_out.labels[i], quantities[j], laid_out.labels[j])
 }
 
+// Whether a refusal's rung really has that flaw. Ladder.new claims this, so it accepts every table
+// that has none.
+spec fn is_justified(refusal: InvalidRung, rungs: [Rung]) -> Bool {
+  at = refusal.position
+  if refusal.flaw is :not_from_zero {
+    return at == 0 and (rungs.size == 0 or rungs[0].threshold != 0)
+  }
+
+  if not (0 <= at < rungs.size) { return false }
+
+  row = rungs[at]
+  match refusal.flaw {
+    :out_of_order => at > 0 and row.threshold <= rungs[at - 1].threshold
+    :never_used => at + 1 < rungs.size and is_never_used(row, rungs[at + 1].threshold)
+    :steps_backward => at > 0 and steps_backward(rungs[at - 1], row)
+    else => row.has_flaw(refusal.flaw)
+  }
+}
+
+spec fn is_never_used(row: Rung, next_threshold: Int) -> Bool {
+  row.has_valid_numbers() and gets_to(next_threshold, row, row.threshold)
+}
+
+// Whether some quantity stays on the rung before, and shows there as more than this rung's first.
+spec fn steps_backward(before: Rung, row: Rung) -> Bool {
+  before.has_valid_numbers()
+    and row.has_valid_numbers()
+    and any quantity in before.threshold..row.threshold {
+      not gets_to(row.threshold, before, quantity)
+        and before.amount(before.rounded(quantity)) > row.amount(row.rounded(row.threshold))
+    }
+}
+
 // Whether some rung has a number, or is the one that all of the quantities belong on.
 spec fn has_column(ladder: Ladder, quantities: [Int]) -> Bool {
   any at, own in ladder.spans {
@@ -335,4 +368,26 @@ proof fn text_tells_apart(own: Span, a: Int, a_label: Label, b: Int, b_label: La
     b_label.is_negative,
     own.mark(magnitude_of(b)),
   )
+}
+
+proof fn empty_span_is_never_used(rungs: [Rung], at: Size) {
+  require is_checked(rungs) and at < rungs.size and start_of(rungs, at + 1) <= rungs[at].threshold
+  claim at + 1 < rungs.size and is_never_used(rungs[at], rungs[at + 1].threshold)
+
+  row = rungs[at]
+  grid_rounds_as_specified(row, row.threshold)
+  spills_from_spill_point(row.grid(), rungs[at + 1].threshold, row.threshold)
+}
+
+proof fn lower_start_steps_backward(before: Span, next: Span) {
+  require before.is_valid() and before.threshold == before.rung.threshold
+  require next.is_valid() and next.threshold == next.rung.threshold
+  require before.last + 1 == before.grid.spill_point(next.threshold)
+  require next.amount(next.first) < before.amount(before.last)
+  claim steps_backward(before.rung, next.rung)
+
+  grid_rounds_as_specified(before.rung, before.last)
+  grid_rounds_as_specified(next.rung, next.threshold)
+  spills_from_spill_point(before.grid, next.threshold, before.last)
+  prove not gets_to(next.threshold, before.rung, before.last)
 }

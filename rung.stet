@@ -36,6 +36,7 @@ pub table Flaw            | explanation: Str {
 // Returns what's wrong with this rung by itself, if anything.
 internal fn Rung.flaw(self) -> Flaw? {
   claim if result is none { @has_valid_numbers() and @has_clear_wording() }
+  claim if result is some(flaw) { @has_flaw(flaw) }
 
   if @divisor < 1 { return :divisor_not_positive }
   if not (0 <= @precision <= max_precision) { return :precision_out_of_range }
@@ -76,6 +77,7 @@ internal fn Rung.text(self, is_negative: Bool, digits: i128) -> Text {
 fn Rung.is_ambiguous(self, singular: Str, sign: Str) -> Bool {
   require 0 <= @precision <= max_precision
   claim if @spells_another_number(singular, sign) { result }
+  claim if result { @differs_only_in_slot(singular, sign) }
 
   one = decimal(10.pow(@precision), @precision)
   text = fill(singular, sign, one)
@@ -125,6 +127,21 @@ fn decimal(digits: i128, precision: Int) -> Text {
 
 pub spec fn Rung.has_valid_numbers(self) -> Bool {
   @divisor >= 1 and 0 <= @precision <= max_precision
+}
+
+// Whether this rung has a flaw by itself. For a singular, this leaves out whether what it has in
+// place of {n} reads as a number.
+pub spec fn Rung.has_flaw(self, flaw: Flaw) -> Bool {
+  match flaw {
+    :divisor_not_positive => @divisor < 1
+    :precision_out_of_range => @precision < 0 or @precision > 18
+    :repeated_number =>
+      @phrase.count(`{n}`) > 1 or (@singular is some(singular) and singular.count(`{n}`) > 1)
+    :singular_without_number => @singular is not none and not @phrase.contains(`{n}`)
+    :ambiguous_singular => @singular is some(singular)
+      and (@differs_only_in_slot(singular, "") or @differs_only_in_slot(singular, "-"))
+    :not_from_zero | :out_of_order | :never_used | :steps_backward => false
+  }
 }
 
 // Whether the singular, if there is one, stands for a number and is never the text of another.

@@ -57,12 +57,20 @@ spec fn in_slot(phrase: [u8], text: [u8]) -> [u8]? {
   }
 }
 
-spec fn Rung.spells_another_number(self, singular: [u8], sign: [u8]) -> Bool {
+// What the singular has in place of the phrase's {n}, if it has the phrase's other words, and that
+// isn't just its own number.
+spec fn Rung.stand_in(self, singular: [u8], sign: [u8]) -> [u8]? {
   one = fixed_point_text(pow10(@precision), @precision)
-  in_slot(@phrase, filled(singular, sign, one)) is some(number)
-    and is_numeral(number)
-    and number != sign + one
-    and number != sign + "1"
+  found = try in_slot(@phrase, filled(singular, sign, one))
+  if found == sign + one or found == sign + "1" { none } else { found }
+}
+
+spec fn Rung.differs_only_in_slot(self, singular: [u8], sign: [u8]) -> Bool {
+  @stand_in(singular, sign) is not none
+}
+
+spec fn Rung.spells_another_number(self, singular: [u8], sign: [u8]) -> Bool {
+  @stand_in(singular, sign) is some(found) and is_numeral(found)
 }
 
 proof fn slot_reads_back(phrase: [u8], sign: [u8], number: [u8]) {
