@@ -127,6 +127,11 @@ test "small columns agree with the model" (
   check_column(model.small_table(first, rest), quantities.map(quantity => Int(quantity)))
 }
 
+// Generated columns are short, so their rungs never merge more than a few quantities.
+test "crowded columns agree with the model" (first: SmallRow, rest: List<SmallRow>) {
+  check_column(model.small_table(first, rest), List.filled_by(200, i => i * 7 % 200 - 50))
+}
+
 test "huge columns agree with the model" (
   first: HugeRow,
   rest: List<HugeRow>,

@@ -1,5 +1,5 @@
 import ladder { Ladder, NoSharedRung, Rung }
-import ./tables { ages, counts, day, hour }
+import ./tables { ages, counts, day, hour, minute }
 
 fn texts(ladder: Ladder, quantities: [Int]) -> List<Text> {
   ladder.column(quantities).labels.map(label => label.text)
@@ -26,6 +26,18 @@ test "if no rung keeps them all apart, it merges the fewest and says so" {
   expect texts(ages(), quantities) == ["120 minutes ago", "120 minutes ago", "130 minutes ago"]
   expect not ages().column(quantities).is_distinct
   expect texts(ages(), [2 * hour, 2 * hour + 1]) == ["2 hours ago", "2 hours ago"]
+}
+
+test "one merge fewer decides it, however many there are" {
+  // In hours, these are all 2. In minutes, only the last is different.
+  quantities = List.filled_by(1000, i => 2 * hour * 1000 + i) + [2 * hour * 1000 + minute * 1000]
+  millis = Ladder.new([
+    Rung { threshold: 0, divisor: minute * 1000, phrase: `{n} minutes` },
+    Rung { threshold: hour * 1000, divisor: hour * 1000, phrase: `{n} hours` },
+  ])
+
+  expect millis.column(quantities).rung == 0
+  expect millis.column(quantities[..1000]).rung == 1
 }
 
 test "a phrase with no number is only used where it's true" {
