@@ -59,7 +59,7 @@ pub fn Ladder.new(rungs: [Rung]) -> Ladder fails InvalidRung {
       fail InvalidRung { position, flaw: :steps_backward }
     }
 
-    proof round_keeps_order(next.grid, next.threshold, next.last)
+    proof keeps_rising(spans, next)
     spans.push(next)
   }
 

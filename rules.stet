@@ -208,8 +208,6 @@ pub proof fn column_is_distinct_by_sign(ladder: Ladder, quantities: [Int], at: S
   }
 
   claim ladder.column(quantities).is_distinct
-
-  prove column.separates(ladder.spans[at], quantities)
 }
 
 // A column that isn't called distinct really does give two different quantities the same text.
@@ -349,11 +347,13 @@ proof fn amount_below(row: Rung, digits: Int, threshold: Int) {
 
 proof fn alike_share_digits(own: Span, a: Int, b: Int) {
   require own.is_valid() and own.shows_number
+  require absolute(a) <= max_magnitude and absolute(b) <= max_magnitude
   claim column.stretched(own).is_alike(a, b)
     == (signed_digits(own.rung, a) == signed_digits(own.rung, b))
 
-  grid_rounds_as_specified(own.rung, magnitude_of(a))
-  grid_rounds_as_specified(own.rung, magnitude_of(b))
+  // Each side's digits come from the grid.
+  grid_rounds_as_specified(own.rung, absolute(a))
+  grid_rounds_as_specified(own.rung, absolute(b))
 }
 
 proof fn text_tells_apart(own: Span, a: Int, a_label: Label, b: Int, b_label: Label) {
@@ -364,10 +364,24 @@ proof fn text_tells_apart(own: Span, a: Int, a_label: Label, b: Int, b_label: La
   wordings_differ(
     own.rung,
     a_label.is_negative,
-    own.mark(magnitude_of(a)),
+    own.mark(absolute(a)),
     b_label.is_negative,
-    own.mark(magnitude_of(b)),
+    own.mark(absolute(b)),
   )
+}
+
+// Amounts rise within each span too, so a span that's above the last is above them all.
+proof fn keeps_rising(spans: [Span], next: Span) {
+  require is_rising(spans) and every own in spans { own.is_valid() }
+  require if spans.last() is some(before) {
+    before.last < next.first and before.amount(before.last) <= next.amount(next.first)
+  }
+
+  claim is_rising(spans + [next])
+
+  if spans.last() is some(before) {
+    round_keeps_order(before.grid, before.threshold, before.last)
+  }
 }
 
 proof fn empty_span_is_never_used(rungs: [Rung], at: Size) {

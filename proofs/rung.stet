@@ -14,27 +14,9 @@ spec fn number_text(is_negative: Bool, digits: Int, precision: Int) -> [u8] {
   sign_text(is_negative) + fixed_point_text(digits, precision)
 }
 
-proof fn number_parts(digits: Int, precision: Int) {
-  require digits >= 0, 0 <= precision <= max_precision
-
-  spec text = fixed_point_text(digits, precision)
-  claim text.size > 0 and '0' <= text[0] <= '9'
-  claim all_digits(text.cut('.').0)
-  claim text.cut('.').0 == signed_decimal(digits / pow10(precision))
-  claim if precision == 0 {
-    text.cut('.').1 is none
-  } else {
-    text.cut('.').1 is some(places)
-      and all_digits(places)
-      and places == zero_padded(digits % pow10(precision), precision)
-  }
-}
-
 proof fn number_is_numeral(is_negative: Bool, digits: Int, precision: Int) {
   require digits >= 0, 0 <= precision <= max_precision
   claim is_numeral(number_text(is_negative, digits, precision))
-
-  number_parts(digits, precision)
 }
 
 proof fn numbers_differ(a_negative: Bool, a: Int, b_negative: Bool, b: Int, precision: Int) {
@@ -42,9 +24,6 @@ proof fn numbers_differ(a_negative: Bool, a: Int, b_negative: Bool, b: Int, prec
   claim if number_text(a_negative, a, precision) == number_text(b_negative, b, precision) {
     a_negative == b_negative and a == b
   }
-
-  number_parts(a, precision)
-  number_parts(b, precision)
 }
 
 spec fn in_slot(phrase: [u8], text: [u8]) -> [u8]? {
@@ -78,16 +57,6 @@ proof fn slot_reads_back(phrase: [u8], sign: [u8], number: [u8]) {
   claim in_slot(phrase, filled(phrase, sign, number)) == some(sign + number)
 }
 
-proof fn only_one_is_spelled_1(sign: Bool, is_negative: Bool, digits: Int, precision: Int) {
-  require digits >= 0, 0 <= precision <= max_precision
-  claim if number_text(is_negative, digits, precision) == sign_text(sign) + "1" {
-    precision == 0 and digits == 1
-  }
-
-  number_parts(digits, precision)
-  numbers_differ(is_negative, digits, sign, 1, 0)
-}
-
 proof fn singular_differs(rung: Rung, sign: Bool, is_negative: Bool, digits: Int) {
   require rung.has_valid_numbers() and rung.has_clear_wording() and rung.singular is not none
   require digits >= 0 and digits != 10.power(rung.precision)
@@ -98,7 +67,6 @@ proof fn singular_differs(rung: Rung, sign: Bool, is_negative: Bool, digits: Int
   slot_reads_back(rung.phrase, sign_text(is_negative), fixed_point_text(digits, rung.precision))
   number_is_numeral(is_negative, digits, rung.precision)
   numbers_differ(is_negative, digits, sign, pow10(rung.precision), rung.precision)
-  only_one_is_spelled_1(sign, is_negative, digits, rung.precision)
 }
 
 pub proof fn wordings_differ(rung: Rung, a_negative: Bool, a: Int, b_negative: Bool, b: Int) {
@@ -111,9 +79,5 @@ pub proof fn wordings_differ(rung: Rung, a_negative: Bool, a: Int, b_negative: B
     singular_differs(rung, a_negative, b_negative, b)
   } else if rung.singular is not none and a != one and b == one {
     singular_differs(rung, b_negative, a_negative, a)
-  } else if rung.phrase.contains(`{n}`) {
-    slot_reads_back(rung.phrase, sign_text(a_negative), fixed_point_text(a, rung.precision))
-    slot_reads_back(rung.phrase, sign_text(b_negative), fixed_point_text(b, rung.precision))
-    numbers_differ(a_negative, a, b_negative, b, rung.precision)
   }
 }
