@@ -1,6 +1,6 @@
 // One row of the user's table: what makes it unusable, and how it words a number.
 
-part proofs/rung
+part wording
 
 import ./grid { Grid, Magnitude, Rounding, max_precision, round_reaches }
 
@@ -144,18 +144,6 @@ pub spec fn Rung.has_flaw(self, flaw: Flaw) -> Bool {
   }
 }
 
-// Whether the singular, if there is one, stands for a number and is never the text of another.
-pub spec fn Rung.has_clear_wording(self) -> Bool {
-  opaque
-
-  claim if result { @singular is none or @phrase.contains(`{n}`) }
-
-  singular = @singular else return true
-  @phrase.contains(`{n}`)
-    and not @spells_another_number(singular, "")
-    and not @spells_another_number(singular, "-")
-}
-
 // The digits of a magnitude that's divided and rounded as this rung says.
 pub spec fn Rung.rounded(self, magnitude: Int) -> Int {
   require @has_valid_numbers()
@@ -179,29 +167,6 @@ pub spec fn Rung.amount(self, digits: Int) -> Int {
   require @has_valid_numbers()
 
   digits * (@divisor * 10.power(max_precision - @precision))
-}
-
-// The text for a sign and some digits: the number to this rung's precision, in the singular if it's
-// exactly one, and otherwise in the phrase.
-pub spec fn Rung.wording(self, is_negative: Bool, digits: Int) -> [u8] {
-  require 0 <= @precision <= max_precision
-
-  number = fixed_point_text(digits, @precision)
-  if @singular is some(singular) and digits == 10.power(@precision) {
-    filled(singular, sign_text(is_negative), number)
-  } else {
-    filled(@phrase, sign_text(is_negative), number)
-  }
-}
-
-spec fn sign_text(is_negative: Bool) -> [u8] {
-  if is_negative { "-" } else { "" }
-}
-
-// The signed number takes the place of the first {n}. If there's none, the sign goes in front.
-spec fn filled(phrase: [u8], sign: [u8], number: [u8]) -> [u8] {
-  at = phrase.find_bytes(`{n}`) else return sign + phrase
-  phrase[..at] + sign + number + phrase[at + 3..]
 }
 
 pub proof fn grid_rounds_as_specified(rung: Rung, magnitude: Magnitude) {

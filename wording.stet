@@ -1,0 +1,121 @@
+// Says what text a rung should give, and proves that different numbers get different texts.
+part of rung
+
+// The text for a sign and some digits: the number to this rung's precision, in the singular if it's
+// exactly one, and otherwise in the phrase.
+pub spec fn Rung.wording(self, is_negative: Bool, digits: Int) -> [u8] {
+  require 0 <= @precision <= max_precision
+
+  number = fixed_point_text(digits, @precision)
+  if @singular is some(singular) and digits == 10.power(@precision) {
+    filled(singular, sign_text(is_negative), number)
+  } else {
+    filled(@phrase, sign_text(is_negative), number)
+  }
+}
+
+spec fn sign_text(is_negative: Bool) -> [u8] {
+  if is_negative { "-" } else { "" }
+}
+
+// The signed number takes the place of the first {n}. If there's none, the sign goes in front.
+spec fn filled(phrase: [u8], sign: [u8], number: [u8]) -> [u8] {
+  at = phrase.find_bytes(`{n}`) else return sign + phrase
+  phrase[..at] + sign + number + phrase[at + 3..]
+}
+
+// Whether the singular, if there is one, stands for a number and is never the text of another.
+pub spec fn Rung.has_clear_wording(self) -> Bool {
+  opaque
+
+  claim if result { @singular is none or @phrase.contains(`{n}`) }
+
+  singular = @singular else return true
+  @phrase.contains(`{n}`)
+    and not @spells_another_number(singular, "")
+    and not @spells_another_number(singular, "-")
+}
+
+// What the singular has in place of the phrase's {n}, if it has the phrase's other words, and that
+// isn't just its own number.
+spec fn Rung.stand_in(self, singular: [u8], sign: [u8]) -> [u8]? {
+  one = fixed_point_text(pow10(@precision), @precision)
+  found = try in_slot(@phrase, filled(singular, sign, one))
+  if found == sign + one or found == sign + "1" { none } else { found }
+}
+
+spec fn Rung.differs_only_in_slot(self, singular: [u8], sign: [u8]) -> Bool {
+  @stand_in(singular, sign) is not none
+}
+
+spec fn Rung.spells_another_number(self, singular: [u8], sign: [u8]) -> Bool {
+  @stand_in(singular, sign) is some(found) and is_numeral(found)
+}
+
+// What a text has in place of the phrase's {n}, if it has the phrase's other words.
+spec fn in_slot(phrase: [u8], text: [u8]) -> [u8]? {
+  at = try phrase.find_bytes(`{n}`)
+  after = phrase[at + 3..]
+  if text.starts_with(phrase[..at]) and text[at..].ends_with(after) {
+    text[at..text.size - after.size]
+  } else {
+    none
+  }
+}
+
+spec fn all_digits(text: [u8]) -> Bool {
+  text.size > 0 and every byte in text { '0' <= byte <= '9' }
+}
+
+// Whether a text is written as a label's number is, like "7" or "-0.25".
+spec fn is_numeral(text: [u8]) -> Bool {
+  (whole, fraction) = (if text.starts_with("-") { text[1..] } else { text }).cut('.')
+  all_digits(whole) and if fraction is some(places) { all_digits(places) }
+}
+
+pub proof fn wordings_differ(rung: Rung, a_negative: Bool, a: Int, b_negative: Bool, b: Int) {
+  require rung.has_valid_numbers() and rung.has_clear_wording() and a >= 0 and b >= 0
+  claim (rung.wording(a_negative, a) == rung.wording(b_negative, b))
+    == (a_negative == b_negative and (a == b or not rung.phrase.contains(`{n}`)))
+
+  one = 10.power(rung.precision)
+  if rung.singular is not none and a == one and b != one {
+    singular_differs(rung, a_negative, b_negative, b)
+  } else if rung.singular is not none and a != one and b == one {
+    singular_differs(rung, b_negative, a_negative, a)
+  }
+}
+
+spec fn number_text(is_negative: Bool, digits: Int, precision: Int) -> [u8] {
+  sign_text(is_negative) + fixed_point_text(digits, precision)
+}
+
+proof fn number_is_numeral(is_negative: Bool, digits: Int, precision: Int) {
+  require digits >= 0, 0 <= precision <= max_precision
+  claim is_numeral(number_text(is_negative, digits, precision))
+}
+
+proof fn numbers_differ(a_negative: Bool, a: Int, b_negative: Bool, b: Int, precision: Int) {
+  require a >= 0, b >= 0, 0 <= precision <= max_precision
+  claim if number_text(a_negative, a, precision) == number_text(b_negative, b, precision) {
+    a_negative == b_negative and a == b
+  }
+}
+
+proof fn slot_reads_back(phrase: [u8], sign: [u8], number: [u8]) {
+  require phrase.contains(`{n}`)
+  claim in_slot(phrase, filled(phrase, sign, number)) == some(sign + number)
+}
+
+// If the two texts were the same, the singular would spell that number in the phrase's slot.
+proof fn singular_differs(rung: Rung, sign: Bool, is_negative: Bool, digits: Int) {
+  require rung.has_valid_numbers() and rung.has_clear_wording() and rung.singular is not none
+  require digits >= 0 and digits != 10.power(rung.precision)
+  claim rung.wording(sign, 10.power(rung.precision)) != rung.wording(is_negative, digits)
+
+  prove pow10(rung.precision) == 10.power(rung.precision)
+
+  slot_reads_back(rung.phrase, sign_text(is_negative), fixed_point_text(digits, rung.precision))
+  number_is_numeral(is_negative, digits, rung.precision)
+  numbers_differ(is_negative, digits, sign, pow10(rung.precision), rung.precision)
+}
