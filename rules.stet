@@ -134,6 +134,24 @@ pub proof fn column_uses_one_rung(ladder: Ladder, quantities: [Int], at: Size) {
   }
 }
 
+pub proof fn column_keeps_order(ladder: Ladder, quantities: [Int], i: Size, j: Size) {
+  require i < quantities.size and j < quantities.size and quantities[i] <= quantities[j]
+  require has_column(ladder, quantities)
+
+  spec laid_out = ladder.column(quantities)
+  spec low = laid_out.labels[i]
+  spec high = laid_out.labels[j]
+
+  // A phrase with no number counts as 1, so that its signs are compared.
+  claim signed(low, low.digits else 1) <= signed(high, high.digits else 1)
+
+  whole = column.stretched(ladder.spans[laid_out.rung])
+  prove whole.gives(quantities[i], low) and whole.gives(quantities[j], high)
+  a = absolute(quantities[i])
+  b = absolute(quantities[j])
+  round_keeps_order(whole.grid, min(a, b), max(a, b))
+}
+
 // In a column, a range holds the quantities that the column's rung rounds to the same number,
 // whether or not they're in the column. A phrase with no number has the range that it would have by
 // itself.
