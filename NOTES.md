@@ -12,6 +12,7 @@
 4. The number that I see is my quantity, divided and rounded as its rung says. One that spilled over is shown as the threshold that it reached.
 5. A column uses one rung, and if any rung that it may use keeps its different values apart, they're kept apart.
 6. Once my table is accepted, every Int gets a label, with no overflow or panic.
+7. My table is only refused for a flaw that it really has.
 
 ## Other rules
 - A phrase with no number still has a divisor, precision and rounding. They decide when it spills over, and the amount that the next rung's first label mustn't fall below.

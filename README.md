@@ -48,19 +48,32 @@ demo/main.stet also shows relative times and file sizes.
   - A phrase with no number is only used if every quantity belongs on that rung. So on a ladder with no numbers at all, it can fail with `NoSharedRung`.
 
 ## What's proved
-These hold for every accepted table and every Int (rules.stet). They're about a label's rung, sign, digits and range.
-- A quantity's label is on a rung that it reaches or rounds up to, and it neither reaches nor rounds up to the next. So the number shown is always under the next threshold.
+These hold for every accepted table and every Int (rules.stet).
+
+**A label**
+- It's on a rung that its quantity reaches or rounds up to, and the quantity neither reaches nor rounds up to the next. So the number shown is always under the next threshold.
 - That number is the quantity, divided and rounded as its rung says. A quantity that spilled over is shown as the threshold.
+- Its text is the rung's phrase, or its singular for exactly one, with the sign and that number, to the rung's precision, in place of `{n}`. With no `{n}`, it's the phrase after any minus sign.
 - A larger quantity never gets a label with a smaller amount, or with a rung further toward the negative end.
-- A label's range holds exactly the quantities with the same rung, sign and digits.
-- A column uses one rung, and its numbers are rounded as that rung says. If some rung with a number keeps the quantities apart, `is_distinct` is true, and when it's true, different quantities differ in sign or digits.
+- Its range holds exactly the quantities with the same rung and text, which are also those with the same rung, sign and digits. So an accepted singular is never the text of another number on its rung.
+- `next_change()` and `previous_change()` are the quantities just outside that range, and none only at the ends of Int.
+
+**A column**
+- It fails just if no rung has a number and the quantities don't all belong on one rung.
+- It uses one rung. Each text is made as above from its quantity, rounded as that rung says, and a larger quantity never shows a smaller number. A phrase with no number is only given to quantities that would get it anyway.
+- Each label's range holds exactly the quantities that the column's rung gives that label, whether or not they're in the column.
+- `is_distinct` is true just if different quantities all have different texts. It is true if any rung that the column may use keeps them apart.
+
+**A table**
+- It's only refused for a flaw that the rung which is named really has, so a table with none is accepted. For `ambiguous_singular`, that stops at the singular being the phrase with something else in place of `{n}`. That this something is a number is only tested.
 - No table or quantity makes the package panic or overflow.
 
-## What's only tested
-These are checked by examples, and most of them against a slow model in tests/.
-- The text that's made from a sign and digits, and that different ones give different text.
-- That every sound table is accepted, and the reason given for a refusal.
-- `next_change()` and `previous_change()`.
-- In a column: the ranges, the choice among equally good rungs, and that the fewest values are merged when no rung keeps them all apart.
+**Where the proofs stop.** They're about calls that return, so they assume that memory doesn't run out, as it could while a label's text is built, and they say nothing of time. They rely on the claims of Stet's standard library, as for printing an integer. Amounts go by the divisors, so nothing checks that your phrases name the right units. No rule is left to a check at run time, other than those that `Ladder.new` makes of your table.
 
-test/large.stet runs a ladder of 100,000 rungs and a column of a million quantities.
+## What's only tested
+- Which rung a column uses if several keep its quantities apart, and that the fewest are merged if none does. Both are compared with a slow model in tests/.
+- Which flaw is reported if a table has several, and the words of a refusal.
+- That a phrase with `{n}` twice is refused, as is a singular with a number that no label would spell that way, such as "+7 days".
+- That a singular such as "in no days" is accepted for "in {n} days".
+
+The model also checks labels, ranges and refusals on generated tables, both small and huge. test/large.stet runs a ladder of 100,000 rungs and a column of a million quantities.
