@@ -72,7 +72,7 @@ These hold for every accepted table and every Int (rules.stet).
 
 ## What's only tested
 - Which rung a column uses if several keep its quantities apart, and that the fewest are merged if none does. Both are compared with a slow model in tests/.
-- Which flaw is reported if a table has several, and the words of a refusal.
+- That the earliest rung is the one named, if several are never used or step backward.
 - That a phrase with `{n}` twice is refused, as is a singular with a number that no label would spell that way, such as "+7 days".
 - That a singular such as "in no days" is accepted for "in {n} days".
 

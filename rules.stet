@@ -388,7 +388,6 @@ proof fn text_tells_apart(own: Span, a: Int, a_label: Label, b: Int, b_label: La
   )
 }
 
-// Amounts rise within each span too, so a span that's above the last is above them all.
 proof fn keeps_rising(spans: [Span], next: Span) {
   require is_rising(spans) and every own in spans { own.is_valid() }
   require if spans.last() is some(before) {
@@ -397,6 +396,7 @@ proof fn keeps_rising(spans: [Span], next: Span) {
 
   claim is_rising(spans + [next])
 
+  // Amounts rise within the last span too, so a span that's above it is above them all.
   if spans.last() is some(before) {
     round_keeps_order(before.grid, before.threshold, before.last)
   }
