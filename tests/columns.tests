@@ -11,6 +11,20 @@ test "a column uses the rung of its largest magnitude, and keeps its order" {
   expect texts(counts(), [999_500]) == ["1.0 million"]
 }
 
+test "a column doesn't round a spilled value back down" {
+  times = Ladder.new([
+    Rung { threshold: 0, divisor: minute, phrase: `{n} min` },
+    Rung { threshold: hour, divisor: hour, rounding: :down, phrase: `{n} h` },
+  ])
+
+  expect texts(times, [hour - 31]) == ["59 min"]
+  expect texts(times, [hour - 30]) == ["1 h"]
+  expect texts(times, [30 - hour, 2 * hour]) == ["-1 h", "2 h"]
+
+  ranges = times.column([hour - 31, hour - 30]).labels.map(label => (label.first, label.last))
+  expect ranges == [(31 - hour, hour - 31), (hour - 30, 2 * hour - 1)]
+}
+
 test "it steps down only as far as it must to keep values apart" {
   expect texts(counts(), [1_200_000, 1_240_000]) == ["1200K", "1240K"]
   expect texts(counts(), [1_200_000, 1_200_001]) == ["1200000", "1200001"]
