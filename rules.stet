@@ -134,6 +134,16 @@ pub proof fn column_uses_one_rung(ladder: Ladder, quantities: [Int], at: Size) {
   }
 }
 
+// A rung never shows one number for a quantity by itself, and another for it in a column.
+pub proof fn column_agrees_with_label(ladder: Ladder, quantities: [Int], at: Size) {
+  require at < quantities.size and has_column(ladder, quantities)
+
+  spec cell = ladder.column(quantities).labels[at]
+  spec alone = ladder.label(quantities[at])
+
+  claim if cell.rung == alone.rung { cell.digits == alone.digits }
+}
+
 pub proof fn column_keeps_order(ladder: Ladder, quantities: [Int], i: Size, j: Size) {
   require i < quantities.size and j < quantities.size and quantities[i] <= quantities[j]
   require has_column(ladder, quantities)
