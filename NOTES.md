@@ -3,6 +3,7 @@
 ## Open questions
 - **Does "whole number" include negatives?** Taken as yes. A negative quantity is labeled as its magnitude with a minus sign. For other wording, as in "in 3 hours", a caller keeps a second ladder.
 - **May a column show a thousand thousands?** One rung for a whole column can't also keep each value under the next threshold, so a column may show "1200K" and "1240K". Rule 1 is about single labels.
+- **Should a column show a spilled value as the threshold, even on a rung that's fine enough to show it better?** Taken as yes, so that a rung has one number for each quantity. If whole minutes are followed by hours to 3 places, 3575 s and 3590 s are both "1.000 hours". Simply rounding would tell them apart, as "0.993" and "0.997", but on other tables it makes "59 min" rise to "0 h".
 - **What if the table itself would make a larger quantity look smaller,** as when "99 days" is followed by "3 months"? It's refused when the ladder is built, since any repair would show a number that the table didn't ask for.
 
 ## Rules that always hold
@@ -21,5 +22,5 @@
 - The singular also applies at a precision above 0, as in "1.0 mile".
 - A rung is refused if a phrase has `{n}` twice, if it has a singular but no `{n}` in its phrase, or if its singular reads like its phrase with another number. "1 km" may be the singular of "{n} km" at any precision, as may "1.0 km" at a precision of 1. Any other spelling, such as "+1 km", counts as another number.
 - Two rungs may give the same text. Each has its own range.
-- In a column, a quantity below the rung's threshold is simply rounded, so it may show as "0.0 million".
+- In a column, a quantity that's too small to spill into the rung is simply rounded, so it may show as "0.0 million".
 - An empty column uses the first rung, and is distinct.

@@ -44,7 +44,7 @@ demo/main.stet also shows relative times and file sizes.
   - `first` and `last` are the ends of the range that shares the label, both included. `next_change()` and `previous_change()` are the quantities just outside it, or none at the ends of Int.
 - **`ladder.column(quantities)`** returns a `Column`, with its `rung`, its `labels` in your order, and `is_distinct`, which says whether different quantities all got different labels.
   - It uses the rung that gives the most different labels. Among equals, that's the largest magnitude's own rung, or else the nearest below, or else the nearest above.
-  - Nothing spills over in a column, and each label's range is for the column's rung.
+  - A quantity that belongs on that rung gets the number that it has by itself, even if it spilled into it. The others are simply rounded, so nothing spills out of the rung. Each label's range is for the column's rung.
   - A phrase with no number is only used if every quantity belongs on that rung. So on a ladder with no numbers at all, it can fail with `NoSharedRung`.
 
 ## What's proved
@@ -60,7 +60,7 @@ These hold for every accepted table and every Int (rules.stet).
 
 **A column**
 - It fails just if no rung has a number and the quantities don't all belong on one rung.
-- It uses one rung. Each text is made as above from its quantity, rounded as that rung says, and a larger quantity never shows a smaller number. A phrase with no number is only given to quantities that would get it anyway.
+- It uses one rung. A quantity that belongs on that rung shows the number that it has by itself, and any other is divided and rounded as that rung says. Each text is made from that number as above, and a larger quantity never shows a smaller one. A phrase with no number is only given to quantities that would get it anyway.
 - Each label's range holds exactly the quantities that the column's rung gives that label, whether or not they're in the column.
 - `is_distinct` is true just if different quantities all have different texts. It is true if any rung that the column may use keeps them apart.
 

@@ -86,7 +86,7 @@ fn preference(index: Size, usual: Size) -> Size {
 // A rung with a number can state any quantity. One without is only true of its own, since 3 hours
 // isn't "under a minute".
 pub fn stretched(own: Span) -> Span {
-  if own.shows_number { Span { ..own, first: 0, threshold: 0, last: max_magnitude } } else { own }
+  if own.shows_number { Span { ..own, first: 0, last: max_magnitude } } else { own }
 }
 
 fn can_label_all(own: Span, quantities: [Int]) -> Bool {

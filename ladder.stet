@@ -75,9 +75,9 @@ pub fn Ladder.label(self, quantity: Int) -> Label {
 // Labels quantities with one rung, the one that gives them the most different labels. Among equals,
 // it's the rung that the largest magnitude belongs on, or else the nearest below, or else above.
 //
-// Nothing spills over in a column, so it may show "1200K" and "1240K". A rung with no number is
-// only used if all of the quantities belong on it, so this can fail if the ladder has no numbers at
-// all.
+// A quantity that belongs on that rung gets the number that `label` gives it. The others are simply
+// rounded, so a column may show "1200K" and "1240K". A rung with no number is only used if all of
+// the quantities belong on it, so this can fail if the ladder has no numbers at all.
 pub fn Ladder.column(self, quantities: [Int]) -> Column fails NoSharedRung {
   largest = quantities.map(magnitude_of).max() else 0
   column.lay_out(@spans, @position_of(largest), quantities)
@@ -111,12 +111,14 @@ fn span_at(rungs: [Rung], position: Size) -> Span {
   proved require is_checked(rungs) and position < rungs.size
 
   row = rungs[position]
+  first = start_of(rungs, position)
   Span {
     position,
     rung: row,
     grid: row.grid(),
     shows_number: row.shows_number(),
-    first: start_of(rungs, position),
+    first,
+    spill_point: first,
     threshold: row.threshold,
     last: start_of(rungs, position + 1) - 1,
   }
@@ -144,6 +146,7 @@ spec fn is_chain(spans: [Span]) -> Bool {
     link.is_valid()
       and link.position == i
       and link.threshold == link.rung.threshold
+      and link.spill_point == link.first
       and if i == 0 {
         link.first == 0
       } else {

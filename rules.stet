@@ -109,8 +109,8 @@ pub proof fn column_fails_only_without_a_rung(ladder: Ladder, quantities: [Int])
   claim (ladder.column(quantities) succeeds) == has_column(ladder, quantities)
 }
 
-// A column has one rung, and each text in it shows its quantity, divided and rounded by that rung,
-// and never as "-0". A phrase with no number only appears where the quantity would get it anyway.
+// A column has one rung, and each text in it shows that rung's number for its quantity, and never
+// "-0". A phrase with no number only appears where the quantity would get it anyway.
 pub proof fn column_uses_one_rung(ladder: Ladder, quantities: [Int], at: Size) {
   require at < quantities.size and has_column(ladder, quantities)
 
@@ -120,7 +120,7 @@ pub proof fn column_uses_one_rung(ladder: Ladder, quantities: [Int], at: Size) {
   claim laid_out.labels.size == quantities.size and label.rung == laid_out.rung
   claim is_worded_by(label, ladder.rungs()[laid_out.rung])
   claim if label.digits is some(digits) {
-    signed(label, digits) == signed_digits(ladder.rungs()[laid_out.rung], quantities[at])
+    signed(label, digits) == signed_digits(ladder, laid_out.rung, quantities[at])
       and not (label.is_negative and digits == 0)
   } else {
     label.is_same_as(ladder.label(quantities[at]))
@@ -128,7 +128,7 @@ pub proof fn column_uses_one_rung(ladder: Ladder, quantities: [Int], at: Size) {
 
   own = ladder.spans[laid_out.rung]
   prove column.stretched(own).gives(quantities[at], label)
-  grid_rounds_as_specified(own.rung, magnitude_of(quantities[at]))
+  grid_rounds_as_specified(own.rung, own.counted(magnitude_of(quantities[at])))
   if not own.shows_number {
     prove ladder.position_of(magnitude_of(quantities[at])) == laid_out.rung
   }
@@ -157,12 +157,12 @@ pub proof fn column_keeps_order(ladder: Ladder, quantities: [Int], i: Size, j: S
 
   whole = column.stretched(ladder.spans[laid_out.rung])
   prove whole.gives(quantities[i], low) and whole.gives(quantities[j], high)
-  a = absolute(quantities[i])
-  b = absolute(quantities[j])
+  a = whole.counted(absolute(quantities[i]))
+  b = whole.counted(absolute(quantities[j]))
   round_keeps_order(whole.grid, min(a, b), max(a, b))
 }
 
-// In a column, a range holds the quantities that the column's rung rounds to the same number,
+// In a column, a range holds the quantities that the column's rung gives the same number,
 // whether or not they're in the column. A phrase with no number has the range that it would have by
 // itself.
 pub proof fn column_range_is_exact(ladder: Ladder, quantities: [Int], at: Size, other: Int) {
@@ -174,14 +174,17 @@ pub proof fn column_range_is_exact(ladder: Ladder, quantities: [Int], at: Size, 
 
   claim (label.first <= other <= label.last)
     == if row.phrase.contains(`{n}`) {
-      signed_digits(row, other) == signed_digits(row, quantities[at])
+      signed_digits(ladder, laid_out.rung, other)
+        == signed_digits(ladder, laid_out.rung, quantities[at])
     } else {
       ladder.label(other).is_same_as(label)
     }
 
   own = ladder.spans[laid_out.rung]
   prove column.stretched(own).gives(quantities[at], label)
-  if own.shows_number { alike_share_digits(own, quantities[at], other) }
+  if own.shows_number {
+    alike_share_digits(ladder, laid_out.rung, quantities[at], other)
+  }
 }
 
 // If a column is laid out again with the same rung, a cell's text changes just if its new quantity
@@ -213,7 +216,7 @@ pub proof fn column_is_distinct_where_possible(ladder: Ladder, quantities: [Int]
   require at < ladder.rungs().size and ladder.rungs()[at].phrase.contains(`{n}`)
   require every a in quantities {
     every b in quantities {
-      a == b or signed_digits(ladder.rungs()[at], a) != signed_digits(ladder.rungs()[at], b)
+      a == b or signed_digits(ladder, at, a) != signed_digits(ladder, at, b)
     }
   }
 
@@ -223,7 +226,7 @@ pub proof fn column_is_distinct_where_possible(ladder: Ladder, quantities: [Int]
   prove every a in quantities {
     every b in quantities { b <= a or not column.stretched(own).is_alike(a, b) }
   } by {
-    alike_share_digits(own, a, b)
+    alike_share_digits(ladder, at, a, b)
   }
 }
 
@@ -333,10 +336,15 @@ spec fn is_worded_by(label: Label, row: Rung) -> Bool {
   }
 }
 
-spec fn signed_digits(row: Rung, quantity: Int) -> Int {
-  require row.has_valid_numbers()
+// A quantity's number in a column that uses a rung. It's the quantity, divided and rounded as that
+// rung says, or the threshold for one that spilled into that rung.
+spec fn signed_digits(ladder: Ladder, at: Int, quantity: Int) -> Int {
+  require 0 <= at < ladder.spans.size
 
-  if quantity < 0 { -row.rounded(-quantity) } else { row.rounded(quantity) }
+  row = ladder.spans[at].rung
+  has_spilled = belongs_on(ladder, at, quantity) and absolute(quantity) < row.threshold
+  digits = row.rounded(if has_spilled { row.threshold } else { absolute(quantity) })
+  if quantity < 0 { -digits } else { digits }
 }
 
 spec fn absolute(quantity: Int) -> Int { max(quantity, -quantity) }
@@ -373,15 +381,16 @@ proof fn amount_below(row: Rung, digits: Int, threshold: Int) {
   claim digits * row.divisor < threshold * 10.power(row.precision) by { cases row.precision }
 }
 
-proof fn alike_share_digits(own: Span, a: Int, b: Int) {
-  require own.is_valid() and own.shows_number
+proof fn alike_share_digits(ladder: Ladder, at: Size, a: Int, b: Int) {
+  require at < ladder.spans.size and ladder.spans[at].shows_number
   require absolute(a) <= max_magnitude and absolute(b) <= max_magnitude
-  claim column.stretched(own).is_alike(a, b)
-    == (signed_digits(own.rung, a) == signed_digits(own.rung, b))
+  claim column.stretched(ladder.spans[at]).is_alike(a, b)
+    == (signed_digits(ladder, at, a) == signed_digits(ladder, at, b))
 
   // Each side's digits come from the grid.
-  grid_rounds_as_specified(own.rung, absolute(a))
-  grid_rounds_as_specified(own.rung, absolute(b))
+  own = ladder.spans[at]
+  grid_rounds_as_specified(own.rung, own.counted(absolute(a)))
+  grid_rounds_as_specified(own.rung, own.counted(absolute(b)))
 }
 
 proof fn text_tells_apart(own: Span, a: Int, a_label: Label, b: Int, b_label: Label) {
@@ -423,7 +432,9 @@ proof fn empty_span_is_never_used(rungs: [Rung], at: Size) {
 
 proof fn lower_start_steps_backward(before: Span, next: Span) {
   require before.is_valid() and before.threshold == before.rung.threshold
-  require next.is_valid() and next.threshold == next.rung.threshold
+  require next.is_valid()
+    and next.threshold == next.rung.threshold
+    and next.first == next.spill_point
   require before.last + 1 == before.grid.spill_point(next.threshold)
   require next.amount(next.first) < before.amount(before.last)
   claim steps_backward(before.rung, next.rung)

@@ -30,13 +30,15 @@ pub fn Label.previous_change(self) -> Int? {
   @first.checked_sub(1)
 }
 
-// The magnitudes from `first` up to `threshold` have spilled over from the rung before.
+// The magnitudes from `spill_point` up to `threshold` have spilled over from the rung before. A
+// span begins with those, unless it has been stretched for a column.
 pub data Span {
   position: Size,
   rung: Rung,
   grid: Grid,
   shows_number: Bool,
   first: Magnitude,
+  spill_point: Magnitude,
   threshold: Magnitude,
   last: Magnitude,
 }
@@ -45,7 +47,11 @@ pub fn magnitude_of(quantity: Int) -> Magnitude { i128(quantity).abs() }
 
 // A magnitude that spilled over counts as the threshold. Otherwise this rung could round it back
 // down, and show 0.9M for a quantity that's larger than one shown as 999K.
-pub fn Span.mark(self, magnitude: Magnitude) -> i128 { @grid.round(max(magnitude, @threshold)) }
+pub fn Span.counted(self, magnitude: Magnitude) -> Magnitude {
+  if @spill_point <= magnitude < @threshold { @threshold } else { magnitude }
+}
+
+pub fn Span.mark(self, magnitude: Magnitude) -> i128 { @grid.round(@counted(magnitude)) }
 
 // Returns the amount that a magnitude is shown as, in ticks.
 pub fn Span.amount(self, magnitude: Magnitude) -> i128 { @mark(magnitude) * @grid.step }
@@ -74,8 +80,8 @@ pub fn Span.range(self, quantity: Int) -> (Int, Int) {
   claim every other: Int {
     (result.0 <= other <= result.1) == @is_alike(quantity, other)
   } by {
-    round_reaches(@grid, max(magnitude_of(other), @threshold), @mark(magnitude_of(quantity)))
-    round_reaches(@grid, max(magnitude_of(other), @threshold), @mark(magnitude_of(quantity)) + 1)
+    round_reaches(@grid, @counted(magnitude_of(other)), @mark(magnitude_of(quantity)))
+    round_reaches(@grid, @counted(magnitude_of(other)), @mark(magnitude_of(quantity)) + 1)
   }
 
   (least, greatest) = @magnitudes_like(magnitude_of(quantity))
@@ -94,17 +100,22 @@ fn Span.magnitudes_like(self, magnitude: Magnitude) -> (i128, i128) {
   if not @shows_number { return (@first, @last) }
 
   mark = @mark(magnitude)
-  start = @grid.first_reaching(mark)
-  least = if start <= @threshold { @first } else { start }
-  (least, min(@grid.first_reaching(mark + 1) - 1, @last))
+  least = @first_counted_as(@grid.first_reaching(mark))
+  beyond = @first_counted_as(@grid.first_reaching(mark + 1))
+  (max(least, @first), min(beyond - 1, @last))
+}
+
+// Returns the least whole number that counts as `target` or more.
+fn Span.first_counted_as(self, target: i128) -> i128 {
+  if @spill_point < target <= @threshold { @spill_point } else { target }
 }
 
 pub spec fn Span.is_valid(self) -> Bool {
   @rung.has_valid_numbers()
     and @grid == @rung.grid()
     and @shows_number == @rung.shows_number()
-    and @first <= @threshold <= @last
-    and (@first > 0 or @threshold == 0)
+    and @first <= @spill_point <= @threshold <= @last
+    and (@spill_point > 0 or @threshold == 0)
 }
 
 pub spec fn Span.holds(self, quantity: Int) -> Bool { @first <= max(quantity, -quantity) <= @last }

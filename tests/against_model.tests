@@ -47,6 +47,10 @@ test "every pair of rounding modes agrees with the model at a boundary" {
       ]
 
       check_table(rungs, 30)
+      for quantity in -15..=15 {
+        check_column(rungs, [quantity])
+        check_column(rungs, [quantity, 30])
+      }
     }
   }
 }

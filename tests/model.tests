@@ -105,9 +105,14 @@ fn shown_amount(rung: Rung, magnitude: Int) -> i128 {
 
 // Returns a quantity's text in a column that uses a rung, or none if that rung would be untrue.
 pub fn column_text(rungs: [Rung], at: Int, quantity: Int) -> Text? {
-  if rungs[at].phrase.contains(`{n}`) { return reading([rungs[at]], quantity).text }
-  own = reading(rungs, quantity)
-  if own.rung == at { own.text } else { none }
+  rung = rungs[at]
+  (own, climbed) = climb(rungs, quantity)
+  if not rung.phrase.contains(`{n}`) {
+    return if own == at { reading(rungs, quantity).text } else { none }
+  }
+
+  magnitude = if own == at { climbed } else { i128(quantity).abs() }
+  wording(rung, if quantity < 0 and rounded(rung, magnitude) > 0 { "-" } else { "" }, magnitude)
 }
 
 // Tries every rung in order of preference, and keeps the first with the most different texts.
