@@ -61,6 +61,7 @@ These hold for every accepted table and every Int (rules.stet).
 **A column**
 - It fails just if no rung has a number and the quantities don't all belong on one rung.
 - It uses one rung. A quantity that belongs on that rung shows the number that it has by itself, and any other is divided and rounded as that rung says. Each text is made from that number as above, and a larger quantity never shows a smaller one. A phrase with no number is only given to quantities that would get it anyway.
+- No other rung that it may use would merge fewer quantities, where one is merged if it shares its label with the next smaller one. Among equals, it's the largest magnitude's own rung, or else the nearest below, or else the nearest above.
 - Each label's range holds exactly the quantities that the column's rung gives that label, whether or not they're in the column.
 - `is_distinct` is true just if different quantities all have different texts. It is true if any rung that the column may use keeps them apart.
 
@@ -71,9 +72,9 @@ These hold for every accepted table and every Int (rules.stet).
 **Where the proofs stop.** They're about calls that return, so they assume that memory doesn't run out, as it could while a label's text is built, and they say nothing of time. They rely on the claims of Stet's standard library, as for printing an integer. Amounts go by the divisors, so nothing checks that your phrases name the right units. No rule is left to a check at run time, other than those that `Ladder.new` makes of your table.
 
 ## What's only tested
-- Which rung a column uses if several keep its quantities apart, and that the fewest are merged if none does. Both are compared with a slow model in tests/.
+- That an empty column uses the first rung.
 - That the earliest rung is the one named, if several are never used or step backward.
 - That a phrase with `{n}` twice is refused, as is a singular with a number that no label would spell that way, such as "+7 days".
 - That a singular such as "in no days" is accepted for "in {n} days".
 
-The model also checks labels, ranges and refusals on generated tables, both small and huge. test/large.stet runs a ladder of 100,000 rungs and a column of a million quantities.
+A slow model in tests/ also checks labels, ranges, columns and refusals on generated tables, both small and huge. test/large.stet runs a ladder of 100,000 rungs and a column of a million quantities.

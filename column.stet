@@ -32,6 +32,8 @@ pub fn lay_out(spans: [Span], usual: Size, quantities: [Int]) -> Column fails No
     result.is_distinct or every own in spans { not separates(own, quantities) }
   }
 
+  claim if succeeds { is_best(result.rung, spans, usual, quantities.sorted()) }
+
   sorted = quantities.sorted()
   prove every own in spans {
     fits(own, sorted) == fits(own, quantities)
@@ -55,13 +57,19 @@ fn choose(spans: [Span], usual: Size, sorted: [Int]) -> Choice? {
   }
 
   claim result?.merged == 0 or every own in spans { not separates(own, sorted) }
+  claim if result is some(choice) { is_best(choice.position, spans, usual, sorted) }
 
   var best: Choice? = none
   for attempt in 0..spans.size {
-    invariant if best is some(choice) { describes(choice, spans, sorted) }
+    invariant if best is some(choice) {
+      describes(choice, spans, sorted) and preference(choice.position, usual) < attempt
+    }
+
     invariant every at, own in spans {
       if preference(at, usual) < attempt and fits(own, sorted) {
-        best is not none and not separates(own, sorted)
+        best is some(choice)
+          and not separates(own, sorted)
+          and is_as_good(choice.position, at, spans, usual, sorted)
       }
     }
 
@@ -107,12 +115,14 @@ fn label_all(own: Span, quantities: [Int]) -> List<Label> {
 // Counts the quantities that differ from the one before, but would share its label.
 fn merges(own: Span, sorted: [Int]) -> Size {
   proved require own.is_valid() and fits(own, sorted) and sorted.is_sorted()
+  claim result == merged_count(own, sorted)
   claim (result == 0) == separates(own, sorted)
 
   whole = stretched(own)
   var count = 0
   for i in 1..sorted.size {
     invariant 0 <= count < i and (count == 0) == separates(own, sorted[..min(i, sorted.size)])
+    invariant count == range_list(1, i).count(j => is_merged(own, sorted, j))
 
     prove every low in sorted[..i] {
       if whole.is_alike(low, sorted[i]) { whole.is_alike(sorted[i - 1], sorted[i]) }
@@ -149,10 +159,39 @@ pub spec fn is_laid_out(column: Column, own: Span, quantities: [Int]) -> Bool {
     and every i, quantity in quantities { stretched(own).gives(quantity, column.labels[i]) }
 }
 
+// Whether a quantity differs from the one before it, but gets the same label.
+spec fn is_merged(own: Span, sorted: [Int], i: Int) -> Bool {
+  0 < i < sorted.size
+    and sorted[i - 1] != sorted[i]
+    and stretched(own).is_alike(sorted[i - 1], sorted[i])
+}
+
+spec fn merged_count(own: Span, sorted: [Int]) -> Int {
+  range_list(1, max(sorted.size, 1)).count(j => is_merged(own, sorted, j))
+}
+
+// A rung is better if it merges fewer quantities. Among equals, the usual one is best, then the
+// nearest below it, and then the nearest above.
+spec fn is_as_good(at: Int, other: Int, spans: [Span], usual: Int, sorted: [Int]) -> Bool {
+  require 0 <= at < spans.size and 0 <= other < spans.size
+
+  here = merged_count(spans[at], sorted)
+  there = merged_count(spans[other], sorted)
+  is_nearer = if other <= usual { other <= at <= usual } else { at <= other }
+  here < there or (here == there and is_nearer)
+}
+
+pub spec fn is_best(at: Int, spans: [Span], usual: Int, sorted: [Int]) -> Bool {
+  0 <= at < spans.size and every other, own in spans {
+    if fits(own, sorted) { is_as_good(at, other, spans, usual, sorted) }
+  }
+}
+
 spec fn describes(choice: Choice, spans: [Span], sorted: [Int]) -> Bool {
   require every own in spans { own.is_valid() }
 
   choice.position < spans.size
     and fits(spans[choice.position], sorted)
+    and choice.merged == merged_count(spans[choice.position], sorted)
     and (choice.merged == 0) == separates(spans[choice.position], sorted)
 }

@@ -211,6 +211,17 @@ pub proof fn column_text_changes_outside_range(
   }
 }
 
+// Of the rungs that it may use, a column takes one that merges the fewest quantities. Among equals,
+// it stays nearest to the rung of its largest magnitude, and goes down before it goes up.
+pub proof fn column_uses_the_best_rung(ladder: Ladder, quantities: [Int], largest: Size) {
+  require largest < quantities.size and has_column(ladder, quantities)
+  require every quantity in quantities { absolute(quantity) <= absolute(quantities[largest]) }
+
+  spec usual = ladder.label(quantities[largest]).rung
+
+  claim column.is_best(ladder.column(quantities).rung, ladder.spans, usual, quantities.sorted())
+}
+
 // If a rung with a number gives different quantities different numbers, the column is distinct.
 pub proof fn column_is_distinct_where_possible(ladder: Ladder, quantities: [Int], at: Size) {
   require at < ladder.rungs().size and ladder.rungs()[at].phrase.contains(`{n}`)
