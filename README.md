@@ -67,6 +67,7 @@ These hold for every accepted table and every Int (rules.stet).
 
 **A table**
 - It's only refused for a flaw that the rung which is named really has, so a table with none is accepted. For `ambiguous_singular`, that stops at the singular being the phrase with something else in place of `{n}`. That this something is a number is only tested.
+- One with `{n}` twice in a phrase or a singular is refused.
 - No table or quantity makes the package panic or overflow.
 
 **Where the proofs stop.** They're about calls that return, so they assume that memory doesn't run out, as it could while a label's text is built, and they say nothing of time. They rely on the claims of Stet's standard library, as for printing an integer. Amounts go by the divisors, so nothing checks that your phrases name the right units. No rule is left to a check at run time, other than those that `Ladder.new` makes of your table.
@@ -74,7 +75,7 @@ These hold for every accepted table and every Int (rules.stet).
 ## What's only tested
 - That an empty column uses the first rung.
 - That the earliest rung is the one named, if several are never used or step backward.
-- That a phrase with `{n}` twice is refused, as is a singular with a number that no label would spell that way, such as "+7 days".
+- That a singular is refused if it has a number that no label would spell that way, such as "+7 days".
 - That a singular such as "in no days" is accepted for "in {n} days".
 
 A slow model in tests/ also checks labels, ranges, columns and refusals on generated tables, both small and huge. test/large.stet runs a ladder of 100,000 rungs and a column of a million quantities.

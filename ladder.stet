@@ -38,6 +38,10 @@ pub type Ladder { spans: List<Span> }
 // table would show a larger quantity as a smaller one.
 pub fn Ladder.new(rungs: [Rung]) -> Ladder fails InvalidRung {
   claim if succeeds { result.rungs() == rungs }
+  claim if succeeds {
+    every row in rungs { not row.has_flaw(:repeated_number) }
+  }
+
   claim if fails refusal { is_justified(refusal, rungs) }
 
   check_rungs(rungs)
@@ -92,7 +96,9 @@ fn Ladder.position_of(self, magnitude: Magnitude) -> Size {
 // Makes the checks that don't depend on rounding.
 fn check_rungs(rungs: [Rung]) fails InvalidRung {
   claim if succeeds {
-    is_checked(rungs) and every row in rungs { row.has_clear_wording() }
+    is_checked(rungs) and every row in rungs {
+      row.has_clear_wording() and not row.has_flaw(:repeated_number)
+    }
   }
 
   claim if fails refusal { is_justified(refusal, rungs) }

@@ -36,6 +36,7 @@ pub table Flaw            | explanation: Str {
 // Returns what's wrong with this rung by itself, if anything.
 internal fn Rung.flaw(self) -> Flaw? {
   claim if result is none { @has_valid_numbers() and @has_clear_wording() }
+  claim if result is none { not @has_flaw(:repeated_number) }
   claim if result is some(flaw) { @has_flaw(flaw) }
 
   if @divisor < 1 { return :divisor_not_positive }
