@@ -39,6 +39,7 @@ demo/main.stet also shows relative times and file sizes.
 
 ## The calls
 - **`Ladder.new(rungs)`** checks the table. It fails with an `InvalidRung`, which says which rung and why, if a rung is malformed or could never be used, or if a larger quantity would look smaller, as when "99 days" is followed by "3 months".
+  - A phrase with no number counts as the amount that its rung would have shown. So for "just now" to last until "1 minute" at 90 seconds, give both rungs `divisor: 60, rounding: :down`.
 - **`ladder.label(quantity)`** returns a `Label` for any Int. A negative quantity is labeled as its magnitude, with a minus sign unless that's the label of 0.
   - `text` is what to show. To word it yourself, as for another locale, use `rung`, `is_negative` and `digits` (12 for 1.2).
   - `first` and `last` are the ends of the range that shares the label, both included. `next_change()` and `previous_change()` are the quantities just outside it, or none at the ends of Int.
@@ -46,6 +47,7 @@ demo/main.stet also shows relative times and file sizes.
   - It uses the rung that gives the most different labels. Among equals, that's the largest magnitude's own rung, or else the nearest below, or else the nearest above.
   - A quantity that belongs on that rung gets the number that it has by itself, even if it spilled into it. The others are simply rounded, so nothing spills out of the rung. Each label's range is for the column's rung.
   - A phrase with no number is only used if every quantity belongs on that rung. So on a ladder with no numbers at all, it can fail with `NoSharedRung`.
+  - It sorts the quantities, and at worst then goes through them once for each rung.
 
 ## What's proved
 These hold for every accepted table and every Int (rules.stet).
@@ -54,7 +56,7 @@ These hold for every accepted table and every Int (rules.stet).
 - It's on a rung that its quantity reaches or rounds up to, and the quantity neither reaches nor rounds up to the next. So the number shown is always under the next threshold.
 - That number is the quantity, divided and rounded as its rung says. A quantity that spilled over is shown as the threshold.
 - Its text is the rung's phrase, or its singular for exactly one, with the sign and that number, to the rung's precision, in place of `{n}`. With no `{n}`, it's the phrase after any minus sign.
-- A larger quantity never gets a label with a smaller amount, or with a rung further toward the negative end.
+- A larger quantity never gets a label with a rung further toward the negative end, or, if both labels have numbers, with a smaller amount.
 - Its range holds exactly the quantities with the same rung and text, which are also those with the same rung, sign and digits. So an accepted singular is never the text of another number on its rung.
 - `next_change()` and `previous_change()` are the quantities just outside that range, and none only at the ends of Int.
 
@@ -66,7 +68,7 @@ These hold for every accepted table and every Int (rules.stet).
 - `is_distinct` is true just if different quantities all have different texts. It is true if any rung that the column may use keeps them apart.
 
 **A table**
-- It's only refused for a flaw that the rung which is named really has, so a table with none is accepted. For `ambiguous_singular`, that stops at the singular being the phrase with something else in place of `{n}`. That this something is a number is only tested.
+- It's only refused for a flaw that the rung which is named really has, so a table with none is accepted. For `never_used` and `steps_backward`, a phrase with no number counts as the amount that its rung would have shown. For `ambiguous_singular`, that stops at the singular being the phrase with something else in place of `{n}`. That this something is a number is only tested.
 - One with `{n}` twice in a phrase or a singular is refused.
 - No table or quantity makes the package panic or overflow.
 

@@ -87,7 +87,7 @@ pub fn Span.range(self, quantity: Int) -> (Int, Int) {
   (least, greatest) = @magnitudes_like(magnitude_of(quantity))
   if quantity < 0 and least > 0 { return (Int(-greatest), Int(-least)) }
 
-  // The label of 0 reaches both ways, so that there's no "-0". The greatest magnitude is only an
+  // The label of 0 reaches both ways, so it's never "-0". The greatest magnitude is only an
   // Int when it's negative.
   (Int(if least == 0 { -greatest } else { least }), Int(min(greatest, Int.max_value())))
 }

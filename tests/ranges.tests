@@ -29,6 +29,17 @@ test "the same text from another rung has a range of its own" {
   expect range(ladder, 4) == (-4, 4)
 }
 
+test "a zero on a later rung keeps its sign, so that its range has no hole" {
+  ladder = Ladder.new([
+    Rung { threshold: 0, phrase: "none" },
+    Rung { threshold: 1, divisor: 1000, precision: 1, phrase: `{n}K` },
+  ])
+
+  expect [-1, 0, 1].map(n => ladder.label(n).text) == ["-0.0K", "none", "0.0K"]
+  expect range(ladder, -1) == (-49, -1)
+  expect ladder.column([-1]).labels[0].text == "0.0K"
+}
+
 test "a label says when it changes, in each direction" {
   label = ages().label(100)
   expect label.text == "2 minutes ago"

@@ -32,6 +32,17 @@ test "99 days can't be followed by 3 months, but 90 days can" {
   expect Ladder.new([rung(0), rung(91, 30)]).label(91).text == "3"
 }
 
+test "a phrase with no number is compared by its own divisor and rounding" {
+  minutes = rung(90, 60, :down)
+  expect Ladder.new([Rung { ..rung(0), phrase: "just now" }, minutes]) fails InvalidRung {
+    position: 1,
+    flaw: :steps_backward,
+  }
+
+  ladder = Ladder.new([Rung { ..rung(0, 60, :down), phrase: "just now" }, minutes])
+  expect [89, 90].map(seconds => ladder.label(seconds).text) == ["just now", "1"]
+}
+
 test "a later rung may be as precise as the one before" {
   lengths = Ladder.new([
     Rung { threshold: 0, phrase: `{n} m` },
