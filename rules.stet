@@ -398,10 +398,9 @@ proof fn alike_share_digits(ladder: Ladder, at: Size, a: Int, b: Int) {
   claim column.stretched(ladder.spans[at]).is_alike(a, b)
     == (signed_digits(ladder, at, a) == signed_digits(ladder, at, b))
 
-  // Each side's digits come from the grid.
   own = ladder.spans[at]
-  grid_rounds_as_specified(own.rung, own.counted(absolute(a)))
-  grid_rounds_as_specified(own.rung, own.counted(absolute(b)))
+  grid_rounds_as_specified(own.rung, own.counted(absolute(a)))  // The grid gives a's digits,
+  grid_rounds_as_specified(own.rung, own.counted(absolute(b)))  // and b's.
 }
 
 proof fn text_tells_apart(own: Span, a: Int, a_label: Label, b: Int, b_label: Label) {
