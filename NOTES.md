@@ -1,23 +1,29 @@
 # Notes
 
 ## Open questions
-- **Does "whole number" include negatives?** Taken as yes. A negative quantity is labeled as its magnitude with a minus sign. For other wording, as in "in 3 hours", a caller keeps a second ladder.
-- **May a column show a thousand thousands?** One rung for a whole column can't also keep each value under the next threshold, so a column may show "1200K" and "1240K", or "999K" and "1000K". Rule 1 is about single labels. The alternative is never to step down, which would make each pair read alike.
-- **Should a column show a spilled value as the threshold, even on a rung that's fine enough to show it better?** Taken as yes, so that a rung has one number for each quantity. If whole minutes are followed by hours to 3 places, 3575 s and 3590 s are both "1.000 hours". Simply rounding would tell them apart, as "0.993" and "0.997", but on other tables it makes "59 min" rise to "0 h".
-- **What if the table itself would make a larger quantity look smaller,** as when "99 days" is followed by "3 months"? It's refused when the ladder is built, since any repair would show a number that the table didn't ask for.
-- **Should that also go for a phrase with no number?** Taken as yes, since it may say "about 2 months" before "1 month". But it also refuses a harmless "just now" up to 89 s before "1 minute", until that rung is given the minute's divisor and rounding. The alternative is to compare only rungs with numbers.
-- **May a label read "-0.0K"?** It does for -1 if the first rung is "none" and the next begins at 1. Without the sign, "0.0K" would cover both sides of "none", which no one range can describe. The alternative is to refuse such a table.
+- **May places that are out of range get a flaw of their own?** Taken as no, since programs that don't use places must still build and give the same answers. A new `Flaw` would break each `match` on one, and new wording would change what they print. So it's `precision_out_of_range`, whose message only mentions the precision.
+- **Must a pattern that lists every field of a `Rung` or a `Column` still build?** Taken as no, since the places and the column's precision have to go somewhere, and Stet refuses such a pattern once any field is added. It needs a `..`. Code that builds either record is unaffected.
 
 ## Rules that always hold
-1. I never see a thousand thousands: a value that rounds up to the next threshold uses the next rung, and no other value does so early.
-2. A larger quantity never displays as a smaller one.
-3. The range that I'm given holds exactly the quantities that get that label from that rung, so I redraw neither late nor for nothing.
-4. The number that I see is my quantity, divided and rounded as its rung says. One that spilled over is shown as the threshold that it reached.
-5. A column uses one rung, and if any rung that it may use keeps its different values apart, they're kept apart.
+1. I never see a thousand thousands in a single label: a value that rounds up to the next threshold uses the next rung, and no other value does so early.
+2. A larger quantity never displays as a smaller one, by itself or in a column at any precision.
+3. The range that I'm given holds exactly the quantities that get that label from that rung at that precision, so I redraw neither late nor for nothing.
+4. The number that I see is my quantity, divided and rounded as its rung says. At the rung's own precision, one that spilled over is shown as the threshold that it reached, in a column too.
+5. A column uses one rung and one precision, and if any pair on offer keeps its different values apart, they're kept apart.
 6. Once my table is accepted, every Int gets a label, with no overflow or panic.
 7. My table is only refused for a flaw that it really has.
+8. No cell ever has more digits than my limit. If I'm told that nothing fits, the limit that I'm given works, and no smaller one does.
 
 ## Other rules
+- Negatives are labeled, as their magnitude with a minus sign. For other wording, as in "in 3 hours", a caller keeps a second ladder.
+- A column may show a thousand thousands, as in "999K" and "1000K".
+- A table that steps backward is refused, even from a phrase with no number.
+- A label may read "-0.0K", as -1 does if the first rung is "none" and the next begins at 1. Without the sign, its range would have a hole.
+- A rung is refused unless 0 ≤ fewest places ≤ precision ≤ most places ≤ 18, or if its singular would be refused at any precision in that range. Both default to the precision. Otherwise they have no effect on single labels, or on a phrase with no number.
+- In a column, each rung offers every precision that fits, from its own up to its most. Only if its own doesn't fit does it also offer the greatest lower one that does, down to its fewest. The column takes the offer with the most different labels, and among equals the usual rung, and on it the fewest places.
+- At any precision but the rung's own, a column simply divides and rounds every quantity, so nothing spills.
+- A limit counts all the digits of a cell's number, so "-0.25M" has three. A singular counts as the number that it stands for, and a phrase with no number has none. Any integer is a valid limit, and it doesn't narrow a range.
+- A column with no shared rung fails that way whatever the limit.
 - A phrase with no number still has a divisor, precision and rounding. They decide when it spills over, and the amount that the next rung's first label mustn't fall below.
 - The minus sign goes just before the number, or in front of a phrase that has none: "-3K", "-an hour ago".
 - Numbers have a "." for the decimal point, and no separators between thousands.
@@ -25,4 +31,4 @@
 - A rung is refused if a phrase has `{n}` twice, if it has a singular but no `{n}` in its phrase, or if its singular reads like its phrase with another number. "1 km" may be the singular of "{n} km" at any precision, as may "1.0 km" at a precision of 1. Any other decimal or float counts as another number, even "+1 km", or "1.0 km" at a precision of 2. "1,000 km" doesn't count as a number.
 - Two rungs may give the same text. Each has its own range.
 - In a column, a quantity that's too small to spill into the rung is simply rounded, so it may show as "0.0 million".
-- An empty column uses the first rung, and is distinct.
+- An empty column never fails, whatever the limit. It uses the first rung at its own precision, and is distinct.
