@@ -32,7 +32,7 @@ InvalidRung is Shown {
 pub type Ladder { spans: List<Span> }
   claim @spans.size > 0 and @spans[@spans.size - 1].last == max_magnitude
   claim is_chain(@spans) and is_rising(@spans)
-  claim every own in @spans { own.rung.has_clear_wording() }
+  claim every own in @spans { own.rung.has_usable_places() }
 
 // The thresholds must rise from 0. Fails if a rung is malformed or could never be used, or if the
 // table would show a larger quantity as a smaller one.
@@ -97,7 +97,7 @@ fn Ladder.position_of(self, magnitude: Magnitude) -> Size {
 fn check_rungs(rungs: [Rung]) fails InvalidRung {
   claim if succeeds {
     is_checked(rungs) and every row in rungs {
-      row.has_clear_wording() and not row.has_flaw(:repeated_number)
+      row.has_usable_places() and not row.has_flaw(:repeated_number)
     }
   }
 

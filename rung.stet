@@ -13,6 +13,9 @@ pub data Rung {
   divisor: Int = 1,
   // How many decimal places are shown, from 0 to 18.
   precision: Int = 0,
+  // The fewest and the most decimal places that a column may use. Each defaults to the precision.
+  fewest_places: Int? = none,
+  most_places: Int? = none,
   rounding: Rounding = :half_up,
   // The wording, with {n} for the number. Without {n}, the whole rung has one label.
   phrase: Text,
@@ -20,7 +23,8 @@ pub data Rung {
   singular: Text? = none,
 }
 
-// Why a rung was refused. The last four are about its place in the ladder.
+// Why a rung was refused. The last four are about its place in the ladder. The fewest and the most
+// places count as precisions, since a case of their own would break each caller's `match`.
 pub table Flaw            | explanation: Str {
   divisor_not_positive    | "its divisor must be at least 1"
   precision_out_of_range  | "its precision must be from 0 to 18"
@@ -35,12 +39,15 @@ pub table Flaw            | explanation: Str {
 
 // Returns what's wrong with this rung by itself, if anything.
 internal fn Rung.flaw(self) -> Flaw? {
-  claim if result is none { @has_valid_numbers() and @has_clear_wording() }
+  claim if result is none { @has_valid_numbers() and @has_usable_places() }
   claim if result is none { not @has_flaw(:repeated_number) }
   claim if result is some(flaw) { @has_flaw(flaw) }
 
   if @divisor < 1 { return :divisor_not_positive }
-  if not (0 <= @precision <= max_precision) { return :precision_out_of_range }
+  if not (0 <= @fewest() <= @precision <= @most() <= max_precision) {
+    return :precision_out_of_range
+  }
+
   if @phrase.count(slot) > 1 { return :repeated_number }
 
   singular = try @singular
@@ -48,9 +55,20 @@ internal fn Rung.flaw(self) -> Flaw? {
 
   // In both of these cases, a label's range wouldn't be the quantities that share its text.
   if not @shows_number() { return :singular_without_number }
-  if @is_ambiguous(singular, "") or @is_ambiguous(singular, "-") { return :ambiguous_singular }
+  for precision in @fewest()..@most() + 1 {
+    if @is_ambiguous(singular, "", precision) or @is_ambiguous(singular, "-", precision) {
+      return :ambiguous_singular
+    }
+  }
+
   none
 }
+
+internal fn Rung.fewest(self) -> Int { @fewest_places else @precision }
+
+internal fn Rung.most(self) -> Int { @most_places else @precision }
+
+internal fn Rung.with_precision(self, precision: Int) -> Rung { Rung { ..self, precision } }
 
 internal fn Rung.grid(self) -> Grid {
   require @divisor >= 1, 0 <= @precision <= max_precision
@@ -75,12 +93,14 @@ internal fn Rung.text(self, is_negative: Bool, digits: i128) -> Text {
 }
 
 // Whether the singular could be taken for the phrase with some other number in it.
-fn Rung.is_ambiguous(self, singular: Str, sign: Str) -> Bool {
-  require 0 <= @precision <= max_precision
-  claim if @spells_another_number(singular, sign) { result }
-  claim if result { @differs_only_in_slot(singular, sign) }
+fn Rung.is_ambiguous(self, singular: Str, sign: Str, precision: Int) -> Bool {
+  require 0 <= precision <= max_precision
+  claim if @with_precision(precision).spells_another_number(singular, sign) { result }
+  claim if result {
+    @with_precision(precision).differs_only_in_slot(singular, sign)
+  }
 
-  one = decimal(10.pow(@precision), @precision)
+  one = decimal(10.pow(precision), precision)
   text = fill(singular, sign, one)
   number = match_slot(@phrase, text) else return false
   is_number(number) and number != "{sign}{one}" and number != "{sign}1"
@@ -130,17 +150,28 @@ pub spec fn Rung.has_valid_numbers(self) -> Bool {
   @divisor >= 1 and 0 <= @precision <= max_precision
 }
 
+// Whether the places are in range, and the wording is clear at each precision that they allow.
+pub spec fn Rung.has_usable_places(self) -> Bool {
+  0 <= @fewest() <= @precision <= @most() <= max_precision
+    and every precision in @fewest()..=@most() { @with_precision(precision).has_clear_wording() }
+}
+
 // Whether this rung has a flaw by itself. For a singular, this leaves out whether what it has in
 // place of {n} reads as a number.
 pub spec fn Rung.has_flaw(self, flaw: Flaw) -> Bool {
   match flaw {
     :divisor_not_positive => @divisor < 1
-    :precision_out_of_range => @precision < 0 or @precision > 18
+    :precision_out_of_range => @precision < 0
+      or @precision > 18
+      or (@fewest_places is some(fewest) and (fewest < 0 or fewest > @precision))
+      or (@most_places is some(most) and (most < @precision or most > 18))
     :repeated_number =>
       @phrase.count(`{n}`) > 1 or (@singular is some(singular) and singular.count(`{n}`) > 1)
     :singular_without_number => @singular is not none and not @phrase.contains(`{n}`)
-    :ambiguous_singular => @singular is some(singular)
-      and (@differs_only_in_slot(singular, "") or @differs_only_in_slot(singular, "-"))
+    :ambiguous_singular => @singular is some(singular) and any precision in @fewest()..=@most() {
+      @with_precision(precision).differs_only_in_slot(singular, "")
+        or @with_precision(precision).differs_only_in_slot(singular, "-")
+    }
     :not_from_zero | :out_of_order | :never_used | :steps_backward => false
   }
 }

@@ -60,3 +60,19 @@ test "a refusal says which rung is wrong, and why" {
 
   panic("a divisor of 0 was accepted")
 }
+
+test "the precision must lie between the fewest and the most places, and those from 0 to 18" {
+  (fewest_places, most_places) = each((1, 0), (1, 19), (-1, 1), (2, 1), (2, 3))
+  row = Rung { threshold: 0, precision: 1, phrase: each(`{n} km`, "near") }
+  expect Ladder.new([Rung { ..row, fewest_places, most_places }]) fails InvalidRung {
+    position: 0,
+    flaw: :precision_out_of_range,
+  }
+}
+
+test "either of the places may be given alone, and neither changes a single label" {
+  row = Rung { threshold: 0, divisor: 1000, precision: 1, phrase: `{n} km` }
+  label = Ladder.new([row]).label(1240)
+  expect Ladder.new([Rung { ..row, fewest_places: each(0, 1) }]).label(1240) == label
+  expect Ladder.new([Rung { ..row, most_places: each(1, 18) }]).label(1240) == label
+}

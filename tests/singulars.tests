@@ -42,6 +42,16 @@ test "a singular may leave out the zeros after its 1" {
   expect Ladder.new([worded(`{n} km`, "-1 km", 1)]) fails ambiguous
 }
 
+test "a singular has to be clear at every precision that a column may use" {
+  padded = worded(`{n} km`, "1.0 km", 1)
+  expect Ladder.new([padded]).label(10).text == "1.0 km"
+  expect Ladder.new([Rung { ..padded, most_places: 2 }]) fails ambiguous
+  expect Ladder.new([Rung { ..padded, fewest_places: 0 }]) fails ambiguous
+
+  bare = Rung { ..padded, singular: "1 km", fewest_places: 0, most_places: 2 }
+  expect Ladder.new([bare]).label(10).text == "1 km"
+}
+
 test "the text of any other quantity is refused as a singular" (quantity: Int, precision: Places) {
   if quantity == 1 { return }
 
