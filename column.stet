@@ -1,10 +1,12 @@
-// Chooses one rung for several quantities.
-import ./grid { max_magnitude }
+// Chooses one rung and one precision for several quantities.
+import ./grid { max_magnitude, max_precision }
 import ./span { Label, Span, alike_in_between, magnitude_of }
 
 pub data Column {
   // The position of the rung that every label uses.
   rung: Int,
+  // The decimal places that every label uses.
+  precision: Int = 0,
   // One label for each quantity, in the order that they were given.
   labels: List<Label>,
   // Whether different quantities all have different labels.
@@ -18,71 +20,79 @@ NoSharedRung is Shown {
   fn text(self) -> Text { "no one rung can describe every quantity in the column" }
 }
 
-data Choice { position: Size, merged: Size }
+data Choice { position: Size, precision: Int, merged: Size }
 
-// Uses the rung that merges the fewest quantities. `usual` is the position to stay closest to.
+// Takes the offer that merges the fewest quantities. `usual` is the position to stay closest to.
 pub fn lay_out(spans: [Span], usual: Size, quantities: [Int]) -> Column fails NoSharedRung {
-  proved require usual < spans.size and every own in spans { own.is_valid() }
-  claim fails == every own in spans { not fits(own, quantities) }
+  proved require usual < spans.size and every own in spans { is_usable(own) }
+  claim fails == every own in spans { not may_use(own, quantities) }
   claim if succeeds {
     0 <= result.rung < spans.size and is_laid_out(result, spans[result.rung], quantities)
   }
 
   claim if succeeds {
-    result.is_distinct or every own in spans { not separates(own, quantities) }
+    result.is_distinct or every own in spans { not can_separate(own, quantities) }
   }
 
-  claim if succeeds { is_best(result.rung, spans, usual, quantities.sorted()) }
+  claim if succeeds {
+    is_best(result.rung, result.precision, spans, usual, quantities.sorted())
+  }
 
   sorted = quantities.sorted()
-  prove every own in spans {
-    fits(own, sorted) == fits(own, quantities)
-      and separates(own, sorted) == separates(own, quantities)
-  }
-
   choice = choose(spans, usual, sorted) else fail NoSharedRung {}
   Column {
     rung: choice.position,
-    labels: label_all(spans[choice.position], quantities),
+    precision: choice.precision,
+    labels: label_all(stretched(spans[choice.position], choice.precision), quantities),
     is_distinct: choice.merged == 0,
   }
 }
 
 fn choose(spans: [Span], usual: Size, sorted: [Int]) -> Choice? {
-  proved require usual < spans.size and sorted.is_sorted() and every own in spans { own.is_valid() }
+  proved require usual < spans.size and sorted.is_sorted() and every own in spans { is_usable(own) }
   claim if result is some(choice) {
-    describes(choice, spans, sorted)
+    choice.position < spans.size and describes(choice, spans[choice.position], sorted)
   } else {
-    every own in spans { not fits(own, sorted) }
+    every own in spans { not may_use(own, sorted) }
   }
 
-  claim result?.merged == 0 or every own in spans { not separates(own, sorted) }
-  claim if result is some(choice) { is_best(choice.position, spans, usual, sorted) }
+  claim result?.merged == 0 or every own in spans { not can_separate(own, sorted) }
+  claim if result is some(choice) {
+    is_best(choice.position, choice.precision, spans, usual, sorted)
+  }
 
   var best: Choice? = none
   for attempt in 0..spans.size {
-    invariant if best is some(choice) {
-      describes(choice, spans, sorted) and preference(choice.position, usual) < attempt
-    }
-
-    invariant every at, own in spans {
-      if preference(at, usual) < attempt and fits(own, sorted) {
-        best is some(choice)
-          and not separates(own, sorted)
-          and is_as_good(choice.position, at, spans, usual, sorted)
-      }
-    }
-
     position = preference(attempt, usual)
     if not can_label_all(spans[position], sorted) { continue }
 
-    merged = merges(spans[position], sorted)
-    if merged == 0 { return Choice { position, merged } }
-    if best is some(choice) and choice.merged <= merged { continue }
-    best = Choice { position, merged }
+    offer = best_offer(spans[position], position, sorted) else continue
+    if offer.merged == 0 { return offer }
+    if best is some(choice) and choice.merged <= offer.merged { continue }
+    best = offer
   }
 
   best
+}
+
+// Returns the precision that merges the fewest quantities on one rung, and among equals the lowest.
+fn best_offer(own: Span, position: Size, sorted: [Int]) -> Choice? {
+  proved require is_usable(own) and may_use(own, sorted) and sorted.is_sorted()
+
+  var best: Choice? = none
+  for precision in own.rung.precision..most_places(own) + 1 {
+    merged = merges(stretched(own, precision), sorted)
+    if merged == 0 { return Choice { position, precision, merged } }
+    if best is some(choice) and choice.merged <= merged { continue }
+    best = Choice { position, precision, merged }
+  }
+
+  best
+}
+
+// A phrase with no number ignores its places, and only has its own precision.
+pub fn most_places(own: Span) -> Int {
+  if own.shows_number { own.rung.most() } else { own.rung.precision }
 }
 
 // Rungs are tried from the usual one downward, and only then upward, where numbers tend toward 0.
@@ -92,37 +102,50 @@ fn preference(index: Size, usual: Size) -> Size {
 }
 
 // A rung with a number can state any quantity. One without is only true of its own, since 3 hours
-// isn't "under a minute".
-pub fn stretched(own: Span) -> Span {
-  if own.shows_number { Span { ..own, first: 0, last: max_magnitude } } else { own }
+// isn't "under a minute". Nothing spills into a rung at any precision but its own.
+pub fn stretched(own: Span, precision: Int) -> Span {
+  proved require own.rung.divisor >= 1 and 0 <= precision <= max_precision
+
+  if not own.shows_number { return own }
+  if precision == own.rung.precision { return Span { ..own, first: 0, last: max_magnitude } }
+
+  rung = own.rung.with_precision(precision)
+  Span {
+    ..own,
+    grid: rung.grid(),
+    rung,
+    first: 0,
+    spill_point: 0,
+    threshold: 0,
+    last: max_magnitude,
+  }
 }
 
 fn can_label_all(own: Span, quantities: [Int]) -> Bool {
-  claim result == fits(own, quantities)
+  claim result == may_use(own, quantities)
 
   own.shows_number or quantities.all(quantity => own.first <= magnitude_of(quantity) <= own.last)
 }
 
-fn label_all(own: Span, quantities: [Int]) -> List<Label> {
-  proved require own.is_valid() and fits(own, quantities)
+fn label_all(whole: Span, quantities: [Int]) -> List<Label> {
+  proved require whole.is_valid() and every quantity in quantities { whole.holds(quantity) }
   claim result.size == quantities.size
-  claim every i, quantity in quantities { stretched(own).gives(quantity, result[i]) }
+  claim every i, quantity in quantities { whole.gives(quantity, result[i]) }
 
-  whole = stretched(own)
   quantities.map(quantity => whole.label(quantity))
 }
 
 // Counts the quantities that differ from the one before, but would share its label.
-fn merges(own: Span, sorted: [Int]) -> Size {
-  proved require own.is_valid() and fits(own, sorted) and sorted.is_sorted()
-  claim result == merged_count(own, sorted)
-  claim (result == 0) == separates(own, sorted)
+fn merges(whole: Span, sorted: [Int]) -> Size {
+  proved require whole.is_valid() and sorted.is_sorted()
+  proved require every quantity in sorted { whole.holds(quantity) }
+  claim result == merged_count(whole, sorted)
+  claim (result == 0) == separates(whole, sorted)
 
-  whole = stretched(own)
   var count = 0
   for i in 1..sorted.size {
-    invariant 0 <= count < i and (count == 0) == separates(own, sorted[..min(i, sorted.size)])
-    invariant count == range_list(1, i).count(j => is_merged(own, sorted, j))
+    invariant 0 <= count < i and (count == 0) == separates(whole, sorted[..min(i, sorted.size)])
+    invariant count == range_list(1, i).count(j => is_merged(whole, sorted, j))
 
     prove every low in sorted[..i] {
       if whole.is_alike(low, sorted[i]) { whole.is_alike(sorted[i - 1], sorted[i]) }
@@ -136,62 +159,83 @@ fn merges(own: Span, sorted: [Int]) -> Size {
   count
 }
 
+pub spec fn is_usable(own: Span) -> Bool { own.is_valid() and own.rung.has_usable_places() }
+
 // Whether a rung may be used for all of the quantities.
-pub spec fn fits(own: Span, quantities: [Int]) -> Bool {
+pub spec fn may_use(own: Span, quantities: [Int]) -> Bool {
   own.shows_number or every quantity in quantities { own.holds(quantity) }
 }
 
-// Whether a rung may be used, and would give different quantities different labels.
-pub spec fn separates(own: Span, quantities: [Int]) -> Bool {
-  require own.is_valid()
+// Whether a rung that may be used offers a precision.
+pub spec fn offers(own: Span, precision: Int) -> Bool {
+  own.rung.precision <= precision <= most_places(own)
+}
 
-  fits(own, quantities) and every low in quantities {
-    every high in quantities { high <= low or not stretched(own).is_alike(low, high) }
+// Whether a stretched span gives different quantities different labels.
+pub spec fn separates(whole: Span, quantities: [Int]) -> Bool {
+  every low in quantities {
+    every high in quantities { high <= low or not whole.is_alike(low, high) }
+  }
+}
+
+// Whether a rung may be used, and offers a precision that keeps the quantities apart.
+pub spec fn can_separate(own: Span, quantities: [Int]) -> Bool {
+  require is_usable(own)
+
+  may_use(own, quantities) and any precision in 0..=max_precision {
+    offers(own, precision) and separates(stretched(own, precision), quantities)
   }
 }
 
 pub spec fn is_laid_out(column: Column, own: Span, quantities: [Int]) -> Bool {
-  require own.is_valid()
+  require is_usable(own)
 
-  fits(own, quantities)
-    and column.is_distinct == separates(own, quantities)
+  if not (may_use(own, quantities) and offers(own, column.precision)) { return false }
+
+  whole = stretched(own, column.precision)
+  column.is_distinct == separates(whole, quantities)
     and column.labels.size == quantities.size
-    and every i, quantity in quantities { stretched(own).gives(quantity, column.labels[i]) }
+    and every i, quantity in quantities { whole.gives(quantity, column.labels[i]) }
 }
 
 // Whether a quantity differs from the one before it, but gets the same label.
-spec fn is_merged(own: Span, sorted: [Int], i: Int) -> Bool {
-  0 < i < sorted.size
-    and sorted[i - 1] != sorted[i]
-    and stretched(own).is_alike(sorted[i - 1], sorted[i])
+spec fn is_merged(whole: Span, sorted: [Int], i: Int) -> Bool {
+  0 < i < sorted.size and sorted[i - 1] != sorted[i] and whole.is_alike(sorted[i - 1], sorted[i])
 }
 
-spec fn merged_count(own: Span, sorted: [Int]) -> Int {
-  range_list(1, max(sorted.size, 1)).count(j => is_merged(own, sorted, j))
+spec fn merged_count(whole: Span, sorted: [Int]) -> Int {
+  range_list(1, max(sorted.size, 1)).count(j => is_merged(whole, sorted, j))
 }
 
-// A rung is better if it merges fewer quantities. Among equals, the usual one is best, then the
-// nearest below it, and then the nearest above.
-spec fn is_as_good(at: Int, other: Int, spans: [Span], usual: Int, sorted: [Int]) -> Bool {
-  require 0 <= at < spans.size and 0 <= other < spans.size
-
-  here = merged_count(spans[at], sorted)
-  there = merged_count(spans[other], sorted)
-  is_nearer = if other <= usual { other <= at <= usual } else { at <= other }
-  here < there or (here == there and is_nearer)
+// Among equal offers, the usual rung is best, then the nearest below it, and then the nearest
+// above.
+spec fn is_nearer(at: Int, other: Int, usual: Int) -> Bool {
+  at != other and if other <= usual { other <= at <= usual } else { at <= other }
 }
 
-pub spec fn is_best(at: Int, spans: [Span], usual: Int, sorted: [Int]) -> Bool {
-  0 <= at < spans.size and every other, own in spans {
-    if fits(own, sorted) { is_as_good(at, other, spans, usual, sorted) }
+// Whether each offer merges more quantities than this one, or else as many and isn't preferred.
+pub spec fn is_best(at: Int, precision: Int, spans: [Span], usual: Int, sorted: [Int]) -> Bool {
+  require every own in spans { is_usable(own) }
+
+  if not (0 <= at < spans.size and 0 <= precision <= max_precision) { return false }
+
+  here = merged_count(stretched(spans[at], precision), sorted)
+  every other, own in spans {
+    every places in 0..=max_precision {
+      if may_use(own, sorted) and offers(own, places) {
+        there = merged_count(stretched(own, places), sorted)
+        is_preferred = is_nearer(at, other, usual) or (at == other and precision <= places)
+        here < there or (here == there and is_preferred)
+      }
+    }
   }
 }
 
-spec fn describes(choice: Choice, spans: [Span], sorted: [Int]) -> Bool {
-  require every own in spans { own.is_valid() }
+spec fn describes(choice: Choice, own: Span, sorted: [Int]) -> Bool {
+  require is_usable(own)
 
-  choice.position < spans.size
-    and fits(spans[choice.position], sorted)
-    and choice.merged == merged_count(spans[choice.position], sorted)
-    and (choice.merged == 0) == separates(spans[choice.position], sorted)
+  may_use(own, sorted)
+    and offers(own, choice.precision)
+    and choice.merged == merged_count(stretched(own, choice.precision), sorted)
+    and (choice.merged == 0) == separates(stretched(own, choice.precision), sorted)
 }

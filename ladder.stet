@@ -76,12 +76,13 @@ pub fn Ladder.label(self, quantity: Int) -> Label {
   @spans[@position_of(magnitude_of(quantity))].label(quantity)
 }
 
-// Labels quantities with one rung, the one that gives them the most different labels. Among equals,
-// it's the rung that the largest magnitude belongs on, or else the nearest below, or else above.
+// Labels quantities with one rung and one precision, the pair that gives them the most different
+// labels. Among equals, it's the rung that the largest magnitude belongs on, or else the nearest
+// below, or else above, and on it the fewest places.
 //
-// A quantity that belongs on that rung gets the number that `label` gives it. The others are simply
-// rounded, so a column may show "1200K" and "1240K". A rung with no number is only used if all of
-// the quantities belong on it, so this can fail if the ladder has no numbers at all.
+// At the rung's own precision, a quantity that belongs on it gets the number that `label` gives it.
+// The rest are simply rounded, so a column may show "1200K" and "1240K". A rung with no number is
+// only used if all of the quantities belong on it, so this can fail if the ladder has no numbers.
 pub fn Ladder.column(self, quantities: [Int]) -> Column fails NoSharedRung {
   largest = quantities.map(magnitude_of).max() else 0
   column.lay_out(@spans, @position_of(largest), quantities)

@@ -109,39 +109,45 @@ pub proof fn column_fails_only_without_a_rung(ladder: Ladder, quantities: [Int])
   claim (ladder.column(quantities) succeeds) == has_column(ladder, quantities)
 }
 
-// A column has one rung, and each text in it shows that rung's number for its quantity, and never
-// "-0". A phrase with no number only appears where the quantity would get it anyway.
+// A column has one rung and one precision, and each text in it shows their number for its quantity,
+// and never "-0". A phrase with no number only appears where the quantity would get it anyway.
 pub proof fn column_uses_one_rung(ladder: Ladder, quantities: [Int], at: Size) {
   require at < quantities.size and has_column(ladder, quantities)
 
   spec laid_out = ladder.column(quantities)
   spec label = laid_out.labels[at]
+  spec row = ladder.rungs()[laid_out.rung]
 
   claim laid_out.labels.size == quantities.size and label.rung == laid_out.rung
-  claim is_worded_by(label, ladder.rungs()[laid_out.rung])
+  claim allows(row, laid_out.precision)
+  claim is_worded_by(label, row.with_precision(laid_out.precision))
   claim if label.digits is some(digits) {
-    signed(label, digits) == signed_digits(ladder, laid_out.rung, quantities[at])
+    signed(label, digits)
+        == signed_digits(ladder, laid_out.rung, laid_out.precision, quantities[at])
       and not (label.is_negative and digits == 0)
   } else {
     label.is_same_as(ladder.label(quantities[at]))
   }
 
-  own = ladder.spans[laid_out.rung]
-  prove column.stretched(own).gives(quantities[at], label)
-  grid_rounds_as_specified(own.rung, own.counted(magnitude_of(quantities[at])))
-  if not own.shows_number {
+  whole = span_of(ladder, laid_out)
+  prove whole.gives(quantities[at], label)
+  grid_rounds_as_specified(whole.rung, whole.counted(magnitude_of(quantities[at])))
+  if not whole.shows_number {
     prove ladder.position_of(magnitude_of(quantities[at])) == laid_out.rung
   }
 }
 
-// A rung never shows one number for a quantity by itself, and another for it in a column.
+// At its own precision, a rung shows the same number for a quantity by itself and in a column.
 pub proof fn column_agrees_with_label(ladder: Ladder, quantities: [Int], at: Size) {
   require at < quantities.size and has_column(ladder, quantities)
 
-  spec cell = ladder.column(quantities).labels[at]
+  spec laid_out = ladder.column(quantities)
+  spec cell = laid_out.labels[at]
   spec alone = ladder.label(quantities[at])
 
-  claim if cell.rung == alone.rung { cell.digits == alone.digits }
+  claim if cell.rung == alone.rung and laid_out.precision == ladder.rungs()[cell.rung].precision {
+    cell.digits == alone.digits
+  }
 }
 
 pub proof fn column_keeps_order(ladder: Ladder, quantities: [Int], i: Size, j: Size) {
@@ -155,16 +161,16 @@ pub proof fn column_keeps_order(ladder: Ladder, quantities: [Int], i: Size, j: S
   // A phrase with no number counts as 1, so that its signs are compared.
   claim signed(low, low.digits else 1) <= signed(high, high.digits else 1)
 
-  whole = column.stretched(ladder.spans[laid_out.rung])
+  whole = span_of(ladder, laid_out)
   prove whole.gives(quantities[i], low) and whole.gives(quantities[j], high)
   a = whole.counted(absolute(quantities[i]))
   b = whole.counted(absolute(quantities[j]))
   round_keeps_order(whole.grid, min(a, b), max(a, b))
 }
 
-// In a column, a range holds the quantities that the column's rung gives the same number,
-// whether or not they're in the column. A phrase with no number has the range that it would have by
-// itself.
+// In a column, a range holds the quantities that the column's rung and precision give the same
+// number, whether or not they're in the column. A phrase with no number has the range that it would
+// have by itself.
 pub proof fn column_range_is_exact(ladder: Ladder, quantities: [Int], at: Size, other: Int) {
   require at < quantities.size and has_column(ladder, quantities)
 
@@ -174,21 +180,21 @@ pub proof fn column_range_is_exact(ladder: Ladder, quantities: [Int], at: Size, 
 
   claim (label.first <= other <= label.last)
     == if row.phrase.contains(`{n}`) {
-      signed_digits(ladder, laid_out.rung, other)
-        == signed_digits(ladder, laid_out.rung, quantities[at])
+      signed_digits(ladder, laid_out.rung, laid_out.precision, other)
+        == signed_digits(ladder, laid_out.rung, laid_out.precision, quantities[at])
     } else {
       ladder.label(other).is_same_as(label)
     }
 
-  own = ladder.spans[laid_out.rung]
-  prove column.stretched(own).gives(quantities[at], label)
-  if own.shows_number {
-    alike_share_digits(ladder, laid_out.rung, quantities[at], other)
+  whole = span_of(ladder, laid_out)
+  prove whole.gives(quantities[at], label)
+  if whole.shows_number {
+    alike_share_digits(ladder, laid_out.rung, laid_out.precision, quantities[at], other)
   }
 }
 
-// If a column is laid out again with the same rung, a cell's text changes just if its new quantity
-// is outside its old range.
+// If a column is laid out again with the same rung and precision, a cell's text changes just if its
+// new quantity is outside its old range.
 pub proof fn column_text_changes_outside_range(
   ladder: Ladder,
   earlier: [Int],
@@ -199,35 +205,44 @@ pub proof fn column_text_changes_outside_range(
   require i < earlier.size and has_column(ladder, earlier)
   require j < later.size and has_column(ladder, later)
 
-  spec was = ladder.column(earlier).labels[i]
-  spec now = ladder.column(later).labels[j]
+  spec before = ladder.column(earlier)
+  spec after = ladder.column(later)
+  spec was = before.labels[i]
+  spec now = after.labels[j]
 
-  claim if was.rung == now.rung {
+  claim if was.rung == now.rung and before.precision == after.precision {
     (was.first <= later[j] <= was.last) == (was.text == now.text)
   }
 
-  if was.rung == now.rung {
-    text_tells_apart(column.stretched(ladder.spans[was.rung]), earlier[i], was, later[j], now)
+  if was.rung == now.rung and before.precision == after.precision {
+    text_tells_apart(span_of(ladder, before), earlier[i], was, later[j], now)
   }
 }
 
-// Of the rungs that it may use, a column takes one that merges the fewest quantities. Among equals,
-// it stays nearest to the rung of its largest magnitude, and goes down before it goes up.
+// Of all the offers, a column takes one that merges the fewest quantities. Among equals, it stays
+// nearest to the rung of its largest magnitude, goes down before up, and takes the fewest places.
 pub proof fn column_uses_the_best_rung(ladder: Ladder, quantities: [Int], largest: Size) {
   require largest < quantities.size and has_column(ladder, quantities)
   require every quantity in quantities { absolute(quantity) <= absolute(quantities[largest]) }
 
   spec usual = ladder.label(quantities[largest]).rung
+  spec laid_out = ladder.column(quantities)
 
-  claim column.is_best(ladder.column(quantities).rung, ladder.spans, usual, quantities.sorted())
+  claim column.is_best(laid_out.rung, laid_out.precision, ladder.spans, usual, quantities.sorted())
 }
 
-// If a rung with a number gives different quantities different numbers, the column is distinct.
-pub proof fn column_is_distinct_where_possible(ladder: Ladder, quantities: [Int], at: Size) {
+// If an offer with a number gives different quantities different numbers, the column is distinct.
+pub proof fn column_is_distinct_where_possible(
+  ladder: Ladder,
+  quantities: [Int],
+  at: Size,
+  precision: Int,
+) {
   require at < ladder.rungs().size and ladder.rungs()[at].phrase.contains(`{n}`)
+  require allows(ladder.rungs()[at], precision) and precision >= ladder.rungs()[at].precision
   require every a in quantities {
     every b in quantities {
-      a == b or signed_digits(ladder, at, a) != signed_digits(ladder, at, b)
+      a == b or signed_digits(ladder, at, precision, a) != signed_digits(ladder, at, precision, b)
     }
   }
 
@@ -235,9 +250,11 @@ pub proof fn column_is_distinct_where_possible(ladder: Ladder, quantities: [Int]
 
   own = ladder.spans[at]
   prove every a in quantities {
-    every b in quantities { b <= a or not column.stretched(own).is_alike(a, b) }
+    every b in quantities {
+      b <= a or not column.stretched(own, precision).is_alike(a, b)
+    }
   } by {
-    alike_share_digits(ladder, at, a, b)
+    alike_share_digits(ladder, at, precision, a, b)
   }
 }
 
@@ -264,7 +281,7 @@ pub proof fn indistinct_column_has_twins(ladder: Ladder, quantities: [Int]) {
     }
   }
 
-  whole = column.stretched(ladder.spans[laid_out.rung])
+  whole = span_of(ladder, laid_out)
   prove every i, a in quantities {
     every j, b in quantities {
       (laid_out.labels[i].text == laid_out.labels[j].text) == whole.is_alike(a, b)
@@ -284,7 +301,7 @@ pub proof fn distinct_column_has_no_twins(ladder: Ladder, quantities: [Int], i: 
   claim not (laid_out.is_distinct and laid_out.labels[i].is_same_as(laid_out.labels[j]))
   claim not (laid_out.is_distinct and laid_out.labels[i].text == laid_out.labels[j].text)
 
-  whole = column.stretched(ladder.spans[laid_out.rung])
+  whole = span_of(ladder, laid_out)
   prove whole.gives(quantities[i], laid_out.labels[i])
     and whole.gives(quantities[j], laid_out.labels[j])
   text_tells_apart(whole, quantities[i], laid_out.labels[i], quantities[j], laid_out.labels[j])
@@ -347,14 +364,31 @@ spec fn is_worded_by(label: Label, row: Rung) -> Bool {
   }
 }
 
-// A quantity's number in a column that uses a rung. It's the quantity, divided and rounded as that
-// rung says, or the threshold for one that spilled into that rung.
-spec fn signed_digits(ladder: Ladder, at: Int, quantity: Int) -> Int {
-  require 0 <= at < ladder.spans.size
+// Whether a precision is within a rung's places. A phrase with no number only has its own.
+spec fn allows(row: Rung, precision: Int) -> Bool {
+  if not row.phrase.contains(`{n}`) { return precision == row.precision }
+
+  (row.fewest_places else row.precision) <= precision <= (row.most_places else row.precision)
+}
+
+// The span that a column's labels come from.
+spec fn span_of(ladder: Ladder, laid_out: Column) -> Span {
+  require 0 <= laid_out.rung < ladder.spans.size and 0 <= laid_out.precision <= 18
+
+  column.stretched(ladder.spans[laid_out.rung], laid_out.precision)
+}
+
+// A quantity's number in a column that uses a rung and a precision. It's the quantity, divided and
+// rounded as that rung says. At the rung's own precision, one that spilled in is the threshold.
+spec fn signed_digits(ladder: Ladder, at: Int, precision: Int, quantity: Int) -> Int {
+  require 0 <= at < ladder.spans.size and 0 <= precision <= 18
 
   row = ladder.spans[at].rung
-  has_spilled = belongs_on(ladder, at, quantity) and absolute(quantity) < row.threshold
-  digits = row.rounded(if has_spilled { row.threshold } else { absolute(quantity) })
+  has_spilled = precision == row.precision
+    and belongs_on(ladder, at, quantity)
+    and absolute(quantity) < row.threshold
+  magnitude = if has_spilled { row.threshold } else { absolute(quantity) }
+  digits = row.with_precision(precision).rounded(magnitude)
   if quantity < 0 { -digits } else { digits }
 }
 
@@ -392,15 +426,15 @@ proof fn amount_below(row: Rung, digits: Int, threshold: Int) {
   claim digits * row.divisor < threshold * 10.power(row.precision) by { cases row.precision }
 }
 
-proof fn alike_share_digits(ladder: Ladder, at: Size, a: Int, b: Int) {
-  require at < ladder.spans.size and ladder.spans[at].shows_number
+proof fn alike_share_digits(ladder: Ladder, at: Size, precision: Int, a: Int, b: Int) {
+  require at < ladder.spans.size and ladder.spans[at].shows_number and 0 <= precision <= 18
   require absolute(a) <= max_magnitude and absolute(b) <= max_magnitude
-  claim column.stretched(ladder.spans[at]).is_alike(a, b)
-    == (signed_digits(ladder, at, a) == signed_digits(ladder, at, b))
+  claim column.stretched(ladder.spans[at], precision).is_alike(a, b)
+    == (signed_digits(ladder, at, precision, a) == signed_digits(ladder, at, precision, b))
 
-  own = ladder.spans[at]
-  grid_rounds_as_specified(own.rung, own.counted(absolute(a)))  // The grid gives a's digits,
-  grid_rounds_as_specified(own.rung, own.counted(absolute(b)))  // and b's.
+  whole = column.stretched(ladder.spans[at], precision)
+  grid_rounds_as_specified(whole.rung, whole.counted(absolute(a)))  // The grid gives a's digits,
+  grid_rounds_as_specified(whole.rung, whole.counted(absolute(b)))  // and b's.
 }
 
 proof fn text_tells_apart(own: Span, a: Int, a_label: Label, b: Int, b_label: Label) {

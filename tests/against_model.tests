@@ -100,25 +100,25 @@ test "a unit that begins at 1 is accepted at any precision, after any other" {
 
 fn check_column(rungs: [Rung], quantities: [Int]) {
   ladder = Ladder.new(rungs) catch _ { return }
-  at = model.column_rung(rungs, quantities) else {
+  offer = model.column_offer(rungs, quantities) else {
     expect ladder.column(quantities) fails NoSharedRung {}
     return
   }
 
   column = ladder.column(quantities)
   texts = column.labels.map(label => label.text)
-  expect column.rung == at
-  expect texts == quantities.filter_map(quantity => model.column_text(rungs, at, quantity))
+  expect column.rung == offer.rung and column.precision == offer.precision
+  expect texts == quantities.filter_map(quantity => model.column_text(rungs, offer, quantity))
   expect column.is_distinct == (Set.of(texts).size == Set.of(quantities).size)
 
   for label in column.labels {
-    expect label.rung == at
+    expect label.rung == offer.rung
     for edge in [label.first, label.last] {
-      expect model.column_text(rungs, at, edge) == label.text
+      expect model.column_text(rungs, offer, edge) == label.text
     }
 
     for outside in [label.previous_change(), label.next_change()] {
-      if outside is some(other) { expect model.column_text(rungs, at, other) != label.text }
+      if outside is some(other) { expect model.column_text(rungs, offer, other) != label.text }
     }
   }
 }

@@ -103,32 +103,47 @@ fn shown_amount(rung: Rung, magnitude: Int) -> i128 {
   rounded(rung, magnitude) * rung.divisor * 10.pow(18 - rung.precision)
 }
 
-// Returns a quantity's text in a column that uses a rung, or none if that rung would be untrue.
-pub fn column_text(rungs: [Rung], at: Int, quantity: Int) -> Text? {
-  rung = rungs[at]
+pub data Offer { rung: Int, precision: Int }
+
+// Returns a quantity's text in a column, or none if the offer's rung would be untrue of it.
+pub fn column_text(rungs: [Rung], offer: Offer, quantity: Int) -> Text? {
+  rung = Rung { ..rungs[offer.rung], precision: offer.precision }
   (own, climbed) = climb(rungs, quantity)
   if not rung.phrase.contains(`{n}`) {
-    return if own == at { reading(rungs, quantity).text } else { none }
+    return if own == offer.rung { reading(rungs, quantity).text } else { none }
   }
 
-  magnitude = if own == at { climbed } else { i128(quantity).abs() }
+  is_as_alone = own == offer.rung and offer.precision == rungs[own].precision
+  magnitude = if is_as_alone { climbed } else { i128(quantity).abs() }
   wording(rung, if quantity < 0 and rounded(rung, magnitude) > 0 { "-" } else { "" }, magnitude)
 }
 
-// Tries every rung in order of preference, and keeps the first with the most different texts.
-pub fn column_rung(rungs: [Rung], quantities: [Int]) -> Int? {
+// Returns the precisions that a rung offers, from the lowest.
+fn precisions(rung: Rung) -> List<Int> {
+  if not rung.phrase.contains(`{n}`) { return [rung.precision] }
+
+  var found = List<Int>()
+  for precision in rung.precision..=(rung.most_places else rung.precision) { found.push(precision) }
+  found
+}
+
+// Tries every offer in order of preference, and keeps the first with the most different texts.
+pub fn column_offer(rungs: [Rung], quantities: [Int]) -> Offer? {
   usual = quantities.map(quantity => climb(rungs, quantity).0).max() else 0
   var order = List<Int>()
   for at in reverse 0..=usual { order.push(at) }
   for at in usual + 1..rungs.size { order.push(at) }
 
-  var best: Int? = none
+  var best: Offer? = none
   var most = -1
   for at in order {
-    texts = quantities.filter_map(quantity => column_text(rungs, at, quantity))
-    if texts.size == quantities.size and Set.of(texts).size > most {
-      best = at
-      most = Set.of(texts).size
+    for precision in precisions(rungs[at]) {
+      offer = Offer { rung: at, precision }
+      texts = quantities.filter_map(quantity => column_text(rungs, offer, quantity))
+      if texts.size == quantities.size and Set.of(texts).size > most {
+        best = offer
+        most = Set.of(texts).size
+      }
     }
   }
 
@@ -143,11 +158,13 @@ pub type FewPlaces = Int where 0 <= it <= 2
 pub type Positive = Int where it >= 1
 pub type Places = Int where 0 <= it <= 18
 
-// `width` is the distance to the next threshold.
+// `width` is the distance to the next threshold. `fewer` and `more` are counted from the precision.
 pub data SmallRow {
   width: Small,
   divisor: Small,
   precision: FewPlaces,
+  fewer: FewPlaces?,
+  more: FewPlaces?,
   rounding: Rounding,
   wording: Wording,
 }
@@ -156,6 +173,8 @@ pub data HugeRow {
   width: Positive,
   divisor: Positive,
   precision: Places,
+  fewer: Places?,
+  more: Places?,
   rounding: Rounding,
   wording: Wording,
 }
@@ -166,6 +185,8 @@ pub fn small_table(first: SmallRow, rest: [SmallRow]) -> List<Rung> {
     width: row.width,
     divisor: row.divisor,
     precision: row.precision,
+    fewer: row.fewer.map(places => places),
+    more: row.more.map(places => places),
     rounding: row.rounding,
     wording: row.wording,
   }))
@@ -179,6 +200,8 @@ pub fn huge_table(rows: [HugeRow]) -> List<Rung> {
       threshold,
       divisor: row.divisor,
       precision: row.precision,
+      fewest_places: row.fewer.map(places => max(row.precision - places, 0)),
+      most_places: row.more.map(places => min(row.precision + places, 18)),
       rounding: row.rounding,
       phrase: if row.wording is :no_number { "some units" } else { `about {n} units` },
       singular: if row.wording is :with_singular { "one unit" } else { none },

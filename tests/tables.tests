@@ -32,3 +32,32 @@ pub fn ages() -> Ladder {
     Rung { threshold: day, phrase: "over a day ago" },
   ])
 }
+
+pub fn counts_with_places() -> Ladder {
+  fine = Rung { threshold: 0, precision: 1, fewest_places: 0, most_places: 3, phrase: "" }
+  Ladder.new([
+    Rung { threshold: 0, phrase: `{n}` },
+    Rung { threshold: 1000, divisor: 1000, most_places: 2, phrase: `{n}K` },
+    Rung { ..fine, threshold: 1_000_000, divisor: 1_000_000, phrase: `{n}M` },
+    Rung { ..fine, threshold: 1_000_000_000, divisor: 1_000_000_000, phrase: `{n}B` },
+  ])
+}
+
+pub fn durations_with_places() -> Ladder {
+  Ladder.new([
+    Rung { threshold: 0, phrase: "under a minute" },
+    Rung { threshold: minute, divisor: minute, phrase: `{n} minutes` },
+    Rung {
+      threshold: hour,
+      divisor: hour,
+      most_places: 2,
+      rounding: :down,
+      phrase: `{n} hours`,
+      singular: "an hour",
+    },
+  ])
+}
+
+pub fn quintillions() -> Ladder {
+  Ladder.new([Rung { threshold: 0, divisor: 10.pow(18), most_places: 18, phrase: `{n}` }])
+}
