@@ -1,5 +1,5 @@
 // Chooses one rung and one precision for several quantities.
-import ./grid { max_magnitude, max_precision }
+import ./grid { Magnitude, max_magnitude, max_precision }
 import ./span { Label, Span, alike_in_between, magnitude_of }
 
 pub data Column {
@@ -20,26 +20,41 @@ NoSharedRung is Shown {
   fn text(self) -> Text { "no one rung can describe every quantity in the column" }
 }
 
+// Every rung and precision that the column may use would give some cell too many digits.
+pub data NothingFits {
+  // The least limit that would have worked.
+  least_limit: Int,
+}
+
+NothingFits is Shown {
+  fn text(self) -> Text {
+    "the column needs a limit of at least {@least_limit} on its digits"
+  }
+}
+
+// No cell has more digits than that of the largest magnitude, so only that one is measured.
+pub data Limit { digits: Int, largest: Magnitude }
+
 data Choice { position: Size, precision: Int, merged: Size }
 
 // Takes the offer that merges the fewest quantities. `usual` is the position to stay closest to.
-pub fn lay_out(spans: [Span], usual: Size, quantities: [Int]) -> Column fails NoSharedRung {
+pub fn lay_out(spans: [Span], usual: Size, quantities: [Int], limit: Limit?) -> Column? {
   proved require usual < spans.size and every own in spans { is_usable(own) }
-  claim fails == every own in spans { not may_use(own, quantities) }
-  claim if succeeds {
-    0 <= result.rung < spans.size and is_laid_out(result, spans[result.rung], quantities)
+  claim (result is none) == every own in spans { not has_offer(own, quantities, limit) }
+  claim if result is some(column) {
+    0 <= column.rung < spans.size and is_laid_out(column, spans[column.rung], quantities, limit)
   }
 
-  claim if succeeds {
-    result.is_distinct or every own in spans { not can_separate(own, quantities) }
+  claim if result is some(column) {
+    column.is_distinct or every own in spans { not can_separate(own, quantities, limit) }
   }
 
-  claim if succeeds {
-    is_best(result.rung, result.precision, spans, usual, quantities.sorted())
+  claim if result is some(column) {
+    is_best(column.rung, column.precision, spans, usual, quantities.sorted(), limit)
   }
 
   sorted = quantities.sorted()
-  choice = choose(spans, usual, sorted) else fail NoSharedRung {}
+  choice = try choose(spans, usual, sorted, limit)
   Column {
     rung: choice.position,
     precision: choice.precision,
@@ -48,17 +63,35 @@ pub fn lay_out(spans: [Span], usual: Size, quantities: [Int]) -> Column fails No
   }
 }
 
-fn choose(spans: [Span], usual: Size, sorted: [Int]) -> Choice? {
-  proved require usual < spans.size and sorted.is_sorted() and every own in spans { is_usable(own) }
-  claim if result is some(choice) {
-    choice.position < spans.size and describes(choice, spans[choice.position], sorted)
-  } else {
-    every own in spans { not may_use(own, sorted) }
+// Returns the least limit that some rung and precision fit, or none if no rung may be used.
+pub fn least_limit(spans: [Span], quantities: [Int], largest: Magnitude) -> Int? {
+  proved require every own in spans { is_usable(own) }
+
+  var least: Int? = none
+  for own in spans {
+    if not can_label_all(own, quantities) { continue }
+
+    // A spilled value can make the rung's own precision the widest, so each one is measured.
+    for precision in fewest_places(own)..most_places(own) + 1 {
+      digits = width(own, precision, largest)
+      least = min(least else digits, digits)
+    }
   }
 
-  claim result?.merged == 0 or every own in spans { not can_separate(own, sorted) }
+  least
+}
+
+fn choose(spans: [Span], usual: Size, sorted: [Int], limit: Limit?) -> Choice? {
+  proved require usual < spans.size and sorted.is_sorted() and every own in spans { is_usable(own) }
   claim if result is some(choice) {
-    is_best(choice.position, choice.precision, spans, usual, sorted)
+    choice.position < spans.size and describes(choice, spans[choice.position], sorted, limit)
+  } else {
+    every own in spans { not has_offer(own, sorted, limit) }
+  }
+
+  claim result?.merged == 0 or every own in spans { not can_separate(own, sorted, limit) }
+  claim if result is some(choice) {
+    is_best(choice.position, choice.precision, spans, usual, sorted, limit)
   }
 
   var best: Choice? = none
@@ -66,7 +99,7 @@ fn choose(spans: [Span], usual: Size, sorted: [Int]) -> Choice? {
     position = preference(attempt, usual)
     if not can_label_all(spans[position], sorted) { continue }
 
-    offer = best_offer(spans[position], position, sorted) else continue
+    offer = best_offer(spans[position], position, sorted, limit) else continue
     if offer.merged == 0 { return offer }
     if best is some(choice) and choice.merged <= offer.merged { continue }
     best = offer
@@ -76,11 +109,13 @@ fn choose(spans: [Span], usual: Size, sorted: [Int]) -> Choice? {
 }
 
 // Returns the precision that merges the fewest quantities on one rung, and among equals the lowest.
-fn best_offer(own: Span, position: Size, sorted: [Int]) -> Choice? {
+fn best_offer(own: Span, position: Size, sorted: [Int], limit: Limit?) -> Choice? {
   proved require is_usable(own) and may_use(own, sorted) and sorted.is_sorted()
 
   var best: Choice? = none
-  for precision in own.rung.precision..most_places(own) + 1 {
+  for precision in lowest_to_try(own, limit)..most_places(own) + 1 {
+    if not fits(own, precision, limit) { continue }
+
     merged = merges(stretched(own, precision), sorted)
     if merged == 0 { return Choice { position, precision, merged } }
     if best is some(choice) and choice.merged <= merged { continue }
@@ -90,7 +125,39 @@ fn best_offer(own: Span, position: Size, sorted: [Int]) -> Choice? {
   best
 }
 
+// A rung only gives up as many places as it must to fit, and never does so to keep values apart.
+fn lowest_to_try(own: Span, limit: Limit?) -> Int {
+  proved require is_usable(own)
+
+  var precision = own.rung.precision
+  while precision > fewest_places(own) and not fits(own, precision, limit) { precision -= 1 }
+  precision
+}
+
+fn fits(own: Span, precision: Int, limit: Limit?) -> Bool {
+  proved require own.is_valid() and 0 <= precision <= max_precision
+  claim result == is_within(own, precision, limit)
+
+  Limit { digits, largest } = limit else return true
+  width(own, precision, largest) <= digits
+}
+
+// Returns how many digits a magnitude's cell would have.
+fn width(own: Span, precision: Int, magnitude: Magnitude) -> Int {
+  proved require own.is_valid() and 0 <= precision <= max_precision
+  claim result == digit_count(stretched(own, precision), magnitude)
+
+  if not own.shows_number { return 0 }
+
+  whole = stretched(own, precision)
+  whole.rung.width(whole.mark(magnitude))
+}
+
 // A phrase with no number ignores its places, and only has its own precision.
+pub fn fewest_places(own: Span) -> Int {
+  if own.shows_number { own.rung.fewest() } else { own.rung.precision }
+}
+
 pub fn most_places(own: Span) -> Int {
   if own.shows_number { own.rung.most() } else { own.rung.precision }
 }
@@ -166,9 +233,34 @@ pub spec fn may_use(own: Span, quantities: [Int]) -> Bool {
   own.shows_number or every quantity in quantities { own.holds(quantity) }
 }
 
-// Whether a rung that may be used offers a precision.
-pub spec fn offers(own: Span, precision: Int) -> Bool {
-  own.rung.precision <= precision <= most_places(own)
+pub spec fn digit_count(whole: Span, magnitude: Magnitude) -> Int {
+  if whole.shows_number { whole.rung.digit_count(whole.mark(magnitude)) } else { 0 }
+}
+
+pub spec fn is_within(own: Span, precision: Int, limit: Limit?) -> Bool {
+  require own.is_valid() and 0 <= precision <= max_precision
+
+  if limit is some(given) {
+    digit_count(stretched(own, precision), given.largest) <= given.digits
+  }
+}
+
+// Whether a rung that may be used offers a precision. One below its own is only offered if none
+// above that fits, up to its own.
+pub spec fn offers(own: Span, precision: Int, limit: Limit?) -> Bool {
+  require is_usable(own)
+
+  fewest_places(own) <= precision <= most_places(own)
+    and is_within(own, precision, limit)
+    and every higher in precision + 1..=own.rung.precision { not is_within(own, higher, limit) }
+}
+
+// Whether a rung may be used, and fits at any of its precisions.
+pub spec fn has_offer(own: Span, quantities: [Int], limit: Limit?) -> Bool {
+  require is_usable(own)
+
+  may_use(own, quantities)
+    and any precision in fewest_places(own)..=most_places(own) { is_within(own, precision, limit) }
 }
 
 // Whether a stretched span gives different quantities different labels.
@@ -179,18 +271,18 @@ pub spec fn separates(whole: Span, quantities: [Int]) -> Bool {
 }
 
 // Whether a rung may be used, and offers a precision that keeps the quantities apart.
-pub spec fn can_separate(own: Span, quantities: [Int]) -> Bool {
+pub spec fn can_separate(own: Span, quantities: [Int], limit: Limit?) -> Bool {
   require is_usable(own)
 
   may_use(own, quantities) and any precision in 0..=max_precision {
-    offers(own, precision) and separates(stretched(own, precision), quantities)
+    offers(own, precision, limit) and separates(stretched(own, precision), quantities)
   }
 }
 
-pub spec fn is_laid_out(column: Column, own: Span, quantities: [Int]) -> Bool {
+pub spec fn is_laid_out(column: Column, own: Span, quantities: [Int], limit: Limit?) -> Bool {
   require is_usable(own)
 
-  if not (may_use(own, quantities) and offers(own, column.precision)) { return false }
+  if not (may_use(own, quantities) and offers(own, column.precision, limit)) { return false }
 
   whole = stretched(own, column.precision)
   column.is_distinct == separates(whole, quantities)
@@ -214,7 +306,14 @@ spec fn is_nearer(at: Int, other: Int, usual: Int) -> Bool {
 }
 
 // Whether each offer merges more quantities than this one, or else as many and isn't preferred.
-pub spec fn is_best(at: Int, precision: Int, spans: [Span], usual: Int, sorted: [Int]) -> Bool {
+pub spec fn is_best(
+  at: Int,
+  precision: Int,
+  spans: [Span],
+  usual: Int,
+  sorted: [Int],
+  limit: Limit?,
+) -> Bool {
   require every own in spans { is_usable(own) }
 
   if not (0 <= at < spans.size and 0 <= precision <= max_precision) { return false }
@@ -222,7 +321,7 @@ pub spec fn is_best(at: Int, precision: Int, spans: [Span], usual: Int, sorted: 
   here = merged_count(stretched(spans[at], precision), sorted)
   every other, own in spans {
     every places in 0..=max_precision {
-      if may_use(own, sorted) and offers(own, places) {
+      if may_use(own, sorted) and offers(own, places, limit) {
         there = merged_count(stretched(own, places), sorted)
         is_preferred = is_nearer(at, other, usual) or (at == other and precision <= places)
         here < there or (here == there and is_preferred)
@@ -231,11 +330,11 @@ pub spec fn is_best(at: Int, precision: Int, spans: [Span], usual: Int, sorted: 
   }
 }
 
-spec fn describes(choice: Choice, own: Span, sorted: [Int]) -> Bool {
+spec fn describes(choice: Choice, own: Span, sorted: [Int], limit: Limit?) -> Bool {
   require is_usable(own)
 
   may_use(own, sorted)
-    and offers(own, choice.precision)
+    and offers(own, choice.precision, limit)
     and choice.merged == merged_count(stretched(own, choice.precision), sorted)
     and (choice.merged == 0) == separates(stretched(own, choice.precision), sorted)
 }

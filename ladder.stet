@@ -20,6 +20,7 @@ pub type Flaw = rung.Flaw
 pub type Label = span.Label
 pub type Column = column.Column
 pub type NoSharedRung = column.NoSharedRung
+pub type NothingFits = column.NothingFits
 
 // Says which rung of a table was refused, counting from 0, and why.
 pub data InvalidRung { position: Int, flaw: Flaw }
@@ -84,9 +85,25 @@ pub fn Ladder.label(self, quantity: Int) -> Label {
 // The rest are simply rounded, so a column may show "1200K" and "1240K". A rung with no number is
 // only used if all of the quantities belong on it, so this can fail if the ladder has no numbers.
 pub fn Ladder.column(self, quantities: [Int]) -> Column fails NoSharedRung {
-  largest = quantities.map(magnitude_of).max() else 0
-  column.lay_out(@spans, @position_of(largest), quantities)
+  usual = @position_of(largest_of(quantities))
+  column.lay_out(@spans, usual, quantities, none) else fail NoSharedRung {}
 }
+
+// Does as `column` does, with no more than `limit` digits in any cell, so three for "-0.25M". If a
+// rung's own precision doesn't fit, it gives up as few places as it can, down to its fewest.
+pub fn Ladder.column_within(self, quantities: [Int], limit: Int) -> Column
+    fails NoSharedRung | NothingFits {
+  if quantities.is_empty() { return @column(quantities) }
+
+  largest = largest_of(quantities)
+  within = column.Limit { digits: limit, largest }
+  column.lay_out(@spans, @position_of(largest), quantities, within) else {
+    least_limit = column.least_limit(@spans, quantities, largest) else fail NoSharedRung {}
+    fail NothingFits { least_limit }
+  }
+}
+
+fn largest_of(quantities: [Int]) -> Magnitude { quantities.map(magnitude_of).max() else 0 }
 
 fn Ladder.position_of(self, magnitude: Magnitude) -> Size {
   claim result < @spans.size and @spans[result].first <= magnitude <= @spans[result].last

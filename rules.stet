@@ -106,15 +106,24 @@ pub proof fn belongs_on_its_own_rung(ladder: Ladder, quantity: Int, at: Size) {
 
 // A column only fails if no rung has a number, and its quantities don't all belong on one rung.
 pub proof fn column_fails_only_without_a_rung(ladder: Ladder, quantities: [Int]) {
-  claim (ladder.column(quantities) succeeds) == has_column(ladder, quantities)
+  claim (ladder.column(quantities) succeeds) == has_shared_rung(ladder, quantities)
+}
+
+// The rules below hold for both calls, with a limit and without one.
+fn column_of(ladder: Ladder, quantities: [Int], limit: Int?) -> Column {
+  if limit is some(digits) {
+    ladder.column_within(quantities, digits)
+  } else {
+    ladder.column(quantities)
+  }
 }
 
 // A column has one rung and one precision, and each text in it shows their number for its quantity,
 // and never "-0". A phrase with no number only appears where the quantity would get it anyway.
-pub proof fn column_uses_one_rung(ladder: Ladder, quantities: [Int], at: Size) {
-  require at < quantities.size and has_column(ladder, quantities)
+pub proof fn column_uses_one_rung(ladder: Ladder, quantities: [Int], limit: Int?, at: Size) {
+  require at < quantities.size and has_column(ladder, quantities, limit)
 
-  spec laid_out = ladder.column(quantities)
+  spec laid_out = column_of(ladder, quantities, limit)
   spec label = laid_out.labels[at]
   spec row = ladder.rungs()[laid_out.rung]
 
@@ -138,10 +147,10 @@ pub proof fn column_uses_one_rung(ladder: Ladder, quantities: [Int], at: Size) {
 }
 
 // At its own precision, a rung shows the same number for a quantity by itself and in a column.
-pub proof fn column_agrees_with_label(ladder: Ladder, quantities: [Int], at: Size) {
-  require at < quantities.size and has_column(ladder, quantities)
+pub proof fn column_agrees_with_label(ladder: Ladder, quantities: [Int], limit: Int?, at: Size) {
+  require at < quantities.size and has_column(ladder, quantities, limit)
 
-  spec laid_out = ladder.column(quantities)
+  spec laid_out = column_of(ladder, quantities, limit)
   spec cell = laid_out.labels[at]
   spec alone = ladder.label(quantities[at])
 
@@ -150,11 +159,11 @@ pub proof fn column_agrees_with_label(ladder: Ladder, quantities: [Int], at: Siz
   }
 }
 
-pub proof fn column_keeps_order(ladder: Ladder, quantities: [Int], i: Size, j: Size) {
+pub proof fn column_keeps_order(ladder: Ladder, quantities: [Int], limit: Int?, i: Size, j: Size) {
   require i < quantities.size and j < quantities.size and quantities[i] <= quantities[j]
-  require has_column(ladder, quantities)
+  require has_column(ladder, quantities, limit)
 
-  spec laid_out = ladder.column(quantities)
+  spec laid_out = column_of(ladder, quantities, limit)
   spec low = laid_out.labels[i]
   spec high = laid_out.labels[j]
 
@@ -171,10 +180,16 @@ pub proof fn column_keeps_order(ladder: Ladder, quantities: [Int], i: Size, j: S
 // In a column, a range holds the quantities that the column's rung and precision give the same
 // number, whether or not they're in the column. A phrase with no number has the range that it would
 // have by itself.
-pub proof fn column_range_is_exact(ladder: Ladder, quantities: [Int], at: Size, other: Int) {
-  require at < quantities.size and has_column(ladder, quantities)
+pub proof fn column_range_is_exact(
+  ladder: Ladder,
+  quantities: [Int],
+  limit: Int?,
+  at: Size,
+  other: Int,
+) {
+  require at < quantities.size and has_column(ladder, quantities, limit)
 
-  spec laid_out = ladder.column(quantities)
+  spec laid_out = column_of(ladder, quantities, limit)
   spec label = laid_out.labels[at]
   spec row = ladder.rungs()[laid_out.rung]
 
@@ -198,15 +213,17 @@ pub proof fn column_range_is_exact(ladder: Ladder, quantities: [Int], at: Size, 
 pub proof fn column_text_changes_outside_range(
   ladder: Ladder,
   earlier: [Int],
+  earlier_limit: Int?,
   i: Size,
   later: [Int],
+  later_limit: Int?,
   j: Size,
 ) {
-  require i < earlier.size and has_column(ladder, earlier)
-  require j < later.size and has_column(ladder, later)
+  require i < earlier.size and has_column(ladder, earlier, earlier_limit)
+  require j < later.size and has_column(ladder, later, later_limit)
 
-  spec before = ladder.column(earlier)
-  spec after = ladder.column(later)
+  spec before = column_of(ladder, earlier, earlier_limit)
+  spec after = column_of(ladder, later, later_limit)
   spec was = before.labels[i]
   spec now = after.labels[j]
 
@@ -221,32 +238,45 @@ pub proof fn column_text_changes_outside_range(
 
 // Of all the offers, a column takes one that merges the fewest quantities. Among equals, it stays
 // nearest to the rung of its largest magnitude, goes down before up, and takes the fewest places.
-pub proof fn column_uses_the_best_rung(ladder: Ladder, quantities: [Int], largest: Size) {
-  require largest < quantities.size and has_column(ladder, quantities)
+pub proof fn column_uses_the_best_rung(
+  ladder: Ladder,
+  quantities: [Int],
+  limit: Int?,
+  largest: Size,
+) {
+  require largest < quantities.size and has_column(ladder, quantities, limit)
   require every quantity in quantities { absolute(quantity) <= absolute(quantities[largest]) }
 
   spec usual = ladder.label(quantities[largest]).rung
-  spec laid_out = ladder.column(quantities)
+  spec laid_out = column_of(ladder, quantities, limit)
 
-  claim column.is_best(laid_out.rung, laid_out.precision, ladder.spans, usual, quantities.sorted())
+  claim column.is_best(
+    laid_out.rung,
+    laid_out.precision,
+    ladder.spans,
+    usual,
+    quantities.sorted(),
+    limit_for(quantities, limit),
+  )
 }
 
 // If an offer with a number gives different quantities different numbers, the column is distinct.
 pub proof fn column_is_distinct_where_possible(
   ladder: Ladder,
   quantities: [Int],
+  limit: Int?,
   at: Size,
   precision: Int,
 ) {
   require at < ladder.rungs().size and ladder.rungs()[at].phrase.contains(`{n}`)
-  require allows(ladder.rungs()[at], precision) and precision >= ladder.rungs()[at].precision
+  require is_offered(ladder, at, precision, quantities, limit)
   require every a in quantities {
     every b in quantities {
       a == b or signed_digits(ladder, at, precision, a) != signed_digits(ladder, at, precision, b)
     }
   }
 
-  claim ladder.column(quantities).is_distinct
+  claim column_of(ladder, quantities, limit).is_distinct
 
   own = ladder.spans[at]
   prove every a in quantities {
@@ -260,20 +290,21 @@ pub proof fn column_is_distinct_where_possible(
 
 // So it is if they all belong on a rung with no number, which can only keep them apart by its sign.
 // The first rung can't, since it has the label of 0.
-pub proof fn column_is_distinct_by_sign(ladder: Ladder, quantities: [Int], at: Size) {
+pub proof fn column_is_distinct_by_sign(ladder: Ladder, quantities: [Int], limit: Int?, at: Size) {
   require 0 < at < ladder.rungs().size and not ladder.rungs()[at].phrase.contains(`{n}`)
+  require if limit is some(digits) { digits >= 0 }
   require every a in quantities {
     belongs_on(ladder, at, a) and every b in quantities { a == b or (a < 0) != (b < 0) }
   }
 
-  claim ladder.column(quantities).is_distinct
+  claim column_of(ladder, quantities, limit).is_distinct
 }
 
 // A column that isn't called distinct really does give two different quantities the same text.
-pub proof fn indistinct_column_has_twins(ladder: Ladder, quantities: [Int]) {
-  require has_column(ladder, quantities)
+pub proof fn indistinct_column_has_twins(ladder: Ladder, quantities: [Int], limit: Int?) {
+  require has_column(ladder, quantities, limit)
 
-  spec laid_out = ladder.column(quantities)
+  spec laid_out = column_of(ladder, quantities, limit)
 
   claim laid_out.is_distinct or any i, a in quantities {
     any j, b in quantities {
@@ -292,11 +323,17 @@ pub proof fn indistinct_column_has_twins(ladder: Ladder, quantities: [Int]) {
 }
 
 // In a column that's called distinct, only equal quantities have the same label, or text.
-pub proof fn distinct_column_has_no_twins(ladder: Ladder, quantities: [Int], i: Size, j: Size) {
+pub proof fn distinct_column_has_no_twins(
+  ladder: Ladder,
+  quantities: [Int],
+  limit: Int?,
+  i: Size,
+  j: Size,
+) {
   require i < quantities.size and j < quantities.size and quantities[i] < quantities[j]
-  require has_column(ladder, quantities)
+  require has_column(ladder, quantities, limit)
 
-  spec laid_out = ladder.column(quantities)
+  spec laid_out = column_of(ladder, quantities, limit)
 
   claim not (laid_out.is_distinct and laid_out.labels[i].is_same_as(laid_out.labels[j]))
   claim not (laid_out.is_distinct and laid_out.labels[i].text == laid_out.labels[j].text)
@@ -341,11 +378,55 @@ spec fn steps_backward(before: Rung, row: Rung) -> Bool {
 }
 
 // Whether some rung has a number, or is the one that all of the quantities belong on.
-spec fn has_column(ladder: Ladder, quantities: [Int]) -> Bool {
+spec fn has_shared_rung(ladder: Ladder, quantities: [Int]) -> Bool {
   any at, own in ladder.spans {
     own.rung.phrase.contains(`{n}`)
       or every quantity in quantities { belongs_on(ladder, at, quantity) }
   }
+}
+
+// Whether some rung and precision fit.
+spec fn has_column(ladder: Ladder, quantities: [Int], limit: Int?) -> Bool {
+  any at in 0..ladder.spans.size {
+    any precision in 0..=18 { fits(ladder, at, precision, quantities, limit) }
+  }
+}
+
+// Whether a column may use a rung and a precision, and no cell would then exceed the limit.
+spec fn fits(ladder: Ladder, at: Int, precision: Int, quantities: [Int], limit: Int?) -> Bool {
+  require 0 <= at < ladder.spans.size
+
+  row = ladder.spans[at].rung
+  allows(row, precision) and every quantity in quantities {
+    if row.phrase.contains(`{n}`) {
+      digits = absolute(signed_digits(ladder, at, precision, quantity))
+      if limit is some(most) { row.with_precision(precision).digit_count(digits) <= most }
+    } else {
+      belongs_on(ladder, at, quantity) and if limit is some(most) { 0 <= most }
+    }
+  }
+}
+
+// A rung offers each precision that fits from its own up, or else the greatest lower one that does.
+spec fn is_offered(
+  ladder: Ladder,
+  at: Int,
+  precision: Int,
+  quantities: [Int],
+  limit: Int?,
+) -> Bool {
+  require 0 <= at < ladder.spans.size
+
+  fits(ladder, at, precision, quantities, limit)
+    and every higher in precision + 1..=ladder.spans[at].rung.precision {
+      not fits(ladder, at, higher, quantities, limit)
+    }
+}
+
+// An empty column has no cell to exceed its limit.
+spec fn limit_for(quantities: [Int], limit: Int?) -> column.Limit? {
+  digits = try limit
+  if quantities.size == 0 { none } else { column.Limit { digits, largest: largest_of(quantities) } }
 }
 
 spec fn belongs_on(ladder: Ladder, at: Int, quantity: Int) -> Bool {

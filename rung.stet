@@ -92,6 +92,14 @@ internal fn Rung.text(self, is_negative: Bool, digits: i128) -> Text {
   }
 }
 
+// Counts a number's digits on both sides of its point, even if the singular stands in for it.
+internal fn Rung.width(self, digits: i128) -> Int {
+  require 0 <= @precision <= max_precision, digits >= 0
+  claim result == @digit_count(digits)
+
+  decimal(digits, @precision).bytes.count(byte => byte.is_digit())
+}
+
 // Whether the singular could be taken for the phrase with some other number in it.
 fn Rung.is_ambiguous(self, singular: Str, sign: Str, precision: Int) -> Bool {
   require 0 <= precision <= max_precision

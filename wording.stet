@@ -14,6 +14,11 @@ pub spec fn Rung.wording(self, is_negative: Bool, digits: Int) -> [u8] {
   }
 }
 
+// How many digits are in the text of a number, at this rung's precision.
+pub spec fn Rung.digit_count(self, digits: Int) -> Int {
+  fixed_point_text(digits, @precision).count(byte => '0' <= byte <= '9')
+}
+
 spec fn sign_text(is_negative: Bool) -> [u8] {
   if is_negative { "-" } else { "" }
 }

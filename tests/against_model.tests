@@ -1,5 +1,5 @@
-import ladder { Ladder, NoSharedRung, Rounding, Rung }
-import ./model { HugeRow, Reading, SmallRow }
+import ladder { Column, Ladder, NoSharedRung, NothingFits, Rounding, Rung }
+import ./model { HugeRow, Offer, Reading, SmallRow }
 
 // Checks a quantity's label, and that it's the label at both ends of its range and not beyond them.
 fn check_label(rungs: [Rung], ladder: Ladder, quantity: Int) {
@@ -98,14 +98,34 @@ test "a unit that begins at 1 is accepted at any precision, after any other" {
   }
 }
 
+// Checks a column with no limit, with the least one that works, and with a few on either side.
 fn check_column(rungs: [Rung], quantities: [Int]) {
   ladder = Ladder.new(rungs) catch _ { return }
-  offer = model.column_offer(rungs, quantities) else {
+  offer = model.column_offer(rungs, quantities, none) else {
     expect ladder.column(quantities) fails NoSharedRung {}
+    for limit in [-1, 0, 99] {
+      expect ladder.column_within(quantities, limit) fails NoSharedRung {}
+    }
+
     return
   }
 
-  column = ladder.column(quantities)
+  check_cells(rungs, quantities, ladder.column(quantities), offer)
+
+  // No number has more than 19 digits before its point and 18 after it.
+  least = List
+    .filled_by(19 + 18, limit => limit)
+    .partition_point(limit => model.column_offer(rungs, quantities, limit) is none)
+  for limit in least - 1..=least + 3 {
+    if model.column_offer(rungs, quantities, limit) is some(limited) {
+      check_cells(rungs, quantities, ladder.column_within(quantities, limit), limited)
+    } else {
+      expect ladder.column_within(quantities, limit) fails NothingFits { least_limit: least }
+    }
+  }
+}
+
+fn check_cells(rungs: [Rung], quantities: [Int], column: Column, offer: Offer) {
   texts = column.labels.map(label => label.text)
   expect column.rung == offer.rung and column.precision == offer.precision
   expect texts == quantities.filter_map(quantity => model.column_text(rungs, offer, quantity))
@@ -141,6 +161,7 @@ test "huge columns agree with the model" (
   rest: List<HugeRow>,
   quantities: List<Int>,
 ) {
+  set_time_limit(120s)
   rungs = model.huge_table([first] + rest)
   for size in 1..=rungs.size { check_column(rungs[..size], quantities) }
 }

@@ -118,17 +118,34 @@ pub fn column_text(rungs: [Rung], offer: Offer, quantity: Int) -> Text? {
   wording(rung, if quantity < 0 and rounded(rung, magnitude) > 0 { "-" } else { "" }, magnitude)
 }
 
-// Returns the precisions that a rung offers, from the lowest.
-fn precisions(rung: Rung) -> List<Int> {
-  if not rung.phrase.contains(`{n}`) { return [rung.precision] }
+// Whether no cell has more digits than the limit. The phrases in generated tables have no digits
+// of their own, so those in a text are its number's, once the singular is taken away.
+fn fits(rungs: [Rung], offer: Offer, quantities: [Int], limit: Int?) -> Bool {
+  most = limit else return true
+  plain = rungs.map(rung => Rung { ..rung, singular: none })
+  texts = quantities.filter_map(quantity => column_text(plain, offer, quantity))
+  texts.all(text => text.bytes.count(byte => byte.is_digit()) <= most)
+}
 
-  var found = List<Int>()
-  for precision in rung.precision..=(rung.most_places else rung.precision) { found.push(precision) }
-  found
+// Returns the precisions that a rung offers, from the lowest.
+fn precisions(rungs: [Rung], at: Int, quantities: [Int], limit: Int?) -> List<Int> {
+  rung = rungs[at]
+  own = rung.precision
+  (fewest, most) = if rung.phrase.contains(`{n}`) {
+    (rung.fewest_places else own, rung.most_places else own)
+  } else {
+    (own, own)
+  }
+
+  fitting = List
+    .filled_by(most - fewest + 1, i => fewest + i)
+    .filter(precision => fits(rungs, Offer { rung: at, precision }, quantities, limit))
+  lower = if fitting.has(own) { none } else { fitting.filter(precision => precision < own).max() }
+  fitting.filter(precision => precision >= own or precision == lower)
 }
 
 // Tries every offer in order of preference, and keeps the first with the most different texts.
-pub fn column_offer(rungs: [Rung], quantities: [Int]) -> Offer? {
+pub fn column_offer(rungs: [Rung], quantities: [Int], limit: Int?) -> Offer? {
   usual = quantities.map(quantity => climb(rungs, quantity).0).max() else 0
   var order = List<Int>()
   for at in reverse 0..=usual { order.push(at) }
@@ -137,7 +154,7 @@ pub fn column_offer(rungs: [Rung], quantities: [Int]) -> Offer? {
   var best: Offer? = none
   var most = -1
   for at in order {
-    for precision in precisions(rungs[at]) {
+    for precision in precisions(rungs, at, quantities, limit) {
       offer = Offer { rung: at, precision }
       texts = quantities.filter_map(quantity => column_text(rungs, offer, quantity))
       if texts.size == quantities.size and Set.of(texts).size > most {
