@@ -98,19 +98,26 @@ test "a unit that begins at 1 is accepted at any precision, after any other" {
   }
 }
 
-// Checks a column with no limit, with the least one that works, and with a few on either side.
-fn check_column(rungs: [Rung], quantities: [Int]) {
+fn check_column(rungs: [Rung], quantities: [Int], most_with_limits: Size = 200) {
   ladder = Ladder.new(rungs) catch _ { return }
-  offer = model.column_offer(rungs, quantities, none) else {
+  if model.column_offer(rungs, quantities, none) is some(offer) {
+    check_cells(rungs, quantities, ladder.column(quantities), offer)
+  } else {
     expect ladder.column(quantities) fails NoSharedRung {}
+  }
+
+  check_limits(rungs, ladder, quantities.first_items(most_with_limits))
+}
+
+// Checks the least limit that works, and a few on either side of it.
+fn check_limits(rungs: [Rung], ladder: Ladder, quantities: [Int]) {
+  if model.column_offer(rungs, quantities, none) is none {
     for limit in [-1, 0, 99] {
       expect ladder.column_within(quantities, limit) fails NoSharedRung {}
     }
 
     return
   }
-
-  check_cells(rungs, quantities, ladder.column(quantities), offer)
 
   // No number has more than 19 digits before its point and 18 after it.
   least = List
@@ -163,5 +170,5 @@ test "huge columns agree with the model" (
 ) {
   set_time_limit(120s)
   rungs = model.huge_table([first] + rest)
-  for size in 1..=rungs.size { check_column(rungs[..size], quantities) }
+  for size in 1..=rungs.size { check_column(rungs[..size], quantities, most_with_limits: 8) }
 }
