@@ -54,6 +54,14 @@ pub fn lay_out(spans: [Span], usual: Size, quantities: [Int], limit: Limit?) -> 
   }
 
   sorted = quantities.sorted()
+  prove every own in spans { may_use(own, sorted) == may_use(own, quantities) }
+  prove every own in spans {
+    every precision in 0..=max_precision {
+      separates(stretched(own, precision), sorted)
+        == separates(stretched(own, precision), quantities)
+    }
+  }
+
   choice = try choose(spans, usual, sorted, limit)
   Column {
     rung: choice.position,
@@ -66,16 +74,56 @@ pub fn lay_out(spans: [Span], usual: Size, quantities: [Int], limit: Limit?) -> 
 // Returns the least limit that some rung and precision fit, or none if no rung may be used.
 pub fn least_limit(spans: [Span], quantities: [Int], largest: Magnitude) -> Int? {
   proved require every own in spans { is_usable(own) }
+  claim (result is none) == every own in spans { not may_use(own, quantities) }
+  claim if result is some(digits) {
+    any own in spans { has_offer(own, quantities, Limit { digits, largest }) }
+  }
+
+  claim if result is some(digits) {
+    every own in spans {
+      if may_use(own, quantities) { needs(own, largest, digits) }
+    }
+  }
 
   var least: Int? = none
-  for own in spans {
+  for at, own in spans {
+    invariant (least is none) == every done in spans[..at] { not may_use(done, quantities) }
+    invariant if least is some(digits) {
+      any done in spans[..at] { has_offer(done, quantities, Limit { digits, largest }) }
+    }
+
+    invariant every done in spans[..at] {
+      if may_use(done, quantities) { least is some(digits) and needs(done, largest, digits) }
+    }
+
     if not can_label_all(own, quantities) { continue }
 
-    // A spilled value can make the rung's own precision the widest, so each one is measured.
-    for precision in fewest_places(own)..most_places(own) + 1 {
-      digits = width(own, precision, largest)
-      least = min(least else digits, digits)
+    digits = least_width(own, largest)
+    least = min(least else digits, digits)
+  }
+
+  least
+}
+
+// A spilled value can make the rung's own precision the widest, so each one is measured.
+fn least_width(own: Span, largest: Magnitude) -> Int {
+  proved require is_usable(own)
+  claim needs(own, largest, result)
+  claim any precision in fewest_places(own)..=most_places(own) {
+    digit_count(stretched(own, precision), largest) == result
+  }
+
+  var least = width(own, fewest_places(own), largest)
+  for precision in fewest_places(own) + 1..most_places(own) + 1 {
+    invariant every done in fewest_places(own)..precision {
+      digit_count(stretched(own, done), largest) >= least
     }
+
+    invariant any done in fewest_places(own)..=most_places(own) {
+      digit_count(stretched(own, done), largest) == least
+    }
+
+    least = min(least, width(own, precision, largest))
   }
 
   least
@@ -96,6 +144,21 @@ fn choose(spans: [Span], usual: Size, sorted: [Int], limit: Limit?) -> Choice? {
 
   var best: Choice? = none
   for attempt in 0..spans.size {
+    invariant if best is some(choice) {
+      choice.position < spans.size
+        and describes(choice, spans[choice.position], sorted, limit)
+        and preference(choice.position, usual) < attempt
+        and choice.merged > 0
+    }
+
+    invariant every at, own in spans {
+      if preference(at, usual) < attempt and has_offer(own, sorted, limit) {
+        best is some(choice)
+          and not can_separate(own, sorted, limit)
+          and beats(choice.position, choice.precision, choice.merged, at, own, usual, sorted, limit)
+      }
+    }
+
     position = preference(attempt, usual)
     if not can_label_all(spans[position], sorted) { continue }
 
@@ -111,9 +174,37 @@ fn choose(spans: [Span], usual: Size, sorted: [Int], limit: Limit?) -> Choice? {
 // Returns the precision that merges the fewest quantities on one rung, and among equals the lowest.
 fn best_offer(own: Span, position: Size, sorted: [Int], limit: Limit?) -> Choice? {
   proved require is_usable(own) and may_use(own, sorted) and sorted.is_sorted()
+  claim (result is none) == not has_offer(own, sorted, limit)
+  claim if result is some(choice) {
+    choice.position == position and describes(choice, own, sorted, limit)
+  }
+
+  claim if result is some(choice) {
+    every places in 0..=max_precision {
+      if offers(own, places, limit) { is_as_good(choice, own, places, sorted) }
+    }
+  }
+
+  claim result?.merged == 0 or not can_separate(own, sorted, limit)
 
   var best: Choice? = none
-  for precision in lowest_to_try(own, limit)..most_places(own) + 1 {
+  lowest = lowest_to_try(own, limit)
+  for precision in lowest..most_places(own) + 1 {
+    invariant if best is some(choice) {
+      choice.position == position
+        and describes(choice, own, sorted, limit)
+        and choice.precision < precision
+        and choice.merged > 0
+    }
+
+    invariant every places in lowest..precision {
+      if is_within(own, places, limit) {
+        best is some(choice)
+          and is_as_good(choice, own, places, sorted)
+          and not separates(stretched(own, places), sorted)
+      }
+    }
+
     if not fits(own, precision, limit) { continue }
 
     merged = merges(stretched(own, precision), sorted)
@@ -128,9 +219,20 @@ fn best_offer(own: Span, position: Size, sorted: [Int], limit: Limit?) -> Choice
 // A rung only gives up as many places as it must to fit, and never does so to keep values apart.
 fn lowest_to_try(own: Span, limit: Limit?) -> Int {
   proved require is_usable(own)
+  claim fewest_places(own) <= result <= own.rung.precision
+  claim result == fewest_places(own) or is_within(own, result, limit)
+  claim every higher in result + 1..=own.rung.precision { not is_within(own, higher, limit) }
 
   var precision = own.rung.precision
-  while precision > fewest_places(own) and not fits(own, precision, limit) { precision -= 1 }
+  while precision > fewest_places(own) and not fits(own, precision, limit) {
+    invariant fewest_places(own) <= precision <= own.rung.precision
+    invariant every higher in precision + 1..=own.rung.precision {
+      not is_within(own, higher, limit)
+    }
+
+    precision -= 1
+  }
+
   precision
 }
 
@@ -172,6 +274,8 @@ fn preference(index: Size, usual: Size) -> Size {
 // isn't "under a minute". Nothing spills into a rung at any precision but its own.
 pub fn stretched(own: Span, precision: Int) -> Span {
   proved require own.rung.divisor >= 1 and 0 <= precision <= max_precision
+
+  claim if own.is_valid() { result.is_valid() }
 
   if not own.shows_number { return own }
   if precision == own.rung.precision { return Span { ..own, first: 0, last: max_magnitude } }
@@ -263,6 +367,15 @@ pub spec fn has_offer(own: Span, quantities: [Int], limit: Limit?) -> Bool {
     and any precision in fewest_places(own)..=most_places(own) { is_within(own, precision, limit) }
 }
 
+// Whether a magnitude has at least so many digits at each of a rung's precisions.
+pub spec fn needs(own: Span, largest: Magnitude, digits: Int) -> Bool {
+  require is_usable(own)
+
+  every precision in fewest_places(own)..=most_places(own) {
+    digit_count(stretched(own, precision), largest) >= digits
+  }
+}
+
 // Whether a stretched span gives different quantities different labels.
 pub spec fn separates(whole: Span, quantities: [Int]) -> Bool {
   every low in quantities {
@@ -320,14 +433,36 @@ pub spec fn is_best(
 
   here = merged_count(stretched(spans[at], precision), sorted)
   every other, own in spans {
-    every places in 0..=max_precision {
-      if may_use(own, sorted) and offers(own, places, limit) {
-        there = merged_count(stretched(own, places), sorted)
-        is_preferred = is_nearer(at, other, usual) or (at == other and precision <= places)
-        here < there or (here == there and is_preferred)
-      }
+    if may_use(own, sorted) { beats(at, precision, here, other, own, usual, sorted, limit) }
+  }
+}
+
+spec fn beats(
+  at: Int,
+  precision: Int,
+  here: Int,
+  other: Int,
+  own: Span,
+  usual: Int,
+  sorted: [Int],
+  limit: Limit?,
+) -> Bool {
+  require is_usable(own)
+
+  every places in 0..=max_precision {
+    if offers(own, places, limit) {
+      there = merged_count(stretched(own, places), sorted)
+      is_preferred = is_nearer(at, other, usual) or (at == other and precision <= places)
+      here < there or (here == there and is_preferred)
     }
   }
+}
+
+spec fn is_as_good(choice: Choice, own: Span, places: Int, sorted: [Int]) -> Bool {
+  require own.is_valid() and 0 <= places <= max_precision
+
+  there = merged_count(stretched(own, places), sorted)
+  choice.merged < there or (choice.merged == there and choice.precision <= places)
 }
 
 spec fn describes(choice: Choice, own: Span, sorted: [Int], limit: Limit?) -> Bool {

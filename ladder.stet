@@ -11,7 +11,7 @@ import ./column
 import ./grid {
   Magnitude, max_magnitude, round_keeps_order, spills_from_spill_point, ticks_per_whole,
 }
-import ./rung { grid_rounds_as_specified, wordings_differ }
+import ./rung { grid_rounds_as_specified, larger_has_no_fewer_digits, wordings_differ }
 import ./span { Span, magnitude_of }
 
 pub type Rounding = grid.Rounding
@@ -40,7 +40,9 @@ pub type Ladder { spans: List<Span> }
 pub fn Ladder.new(rungs: [Rung]) -> Ladder fails InvalidRung {
   claim if succeeds { result.rungs() == rungs }
   claim if succeeds {
-    every row in rungs { not row.has_flaw(:repeated_number) }
+    every row in rungs {
+      not row.has_flaw(:repeated_number) and not row.has_flaw(:precision_out_of_range)
+    }
   }
 
   claim if fails refusal { is_justified(refusal, rungs) }
@@ -103,7 +105,11 @@ pub fn Ladder.column_within(self, quantities: [Int], limit: Int) -> Column
   }
 }
 
-fn largest_of(quantities: [Int]) -> Magnitude { quantities.map(magnitude_of).max() else 0 }
+fn largest_of(quantities: [Int]) -> Magnitude {
+  claim is_largest(result, quantities)
+
+  quantities.map(magnitude_of).max() else 0
+}
 
 fn Ladder.position_of(self, magnitude: Magnitude) -> Size {
   claim result < @spans.size and @spans[result].first <= magnitude <= @spans[result].last

@@ -107,10 +107,29 @@ pub proof fn belongs_on_its_own_rung(ladder: Ladder, quantity: Int, at: Size) {
 // A column only fails if no rung has a number, and its quantities don't all belong on one rung.
 pub proof fn column_fails_only_without_a_rung(ladder: Ladder, quantities: [Int]) {
   claim (ladder.column(quantities) succeeds) == has_shared_rung(ladder, quantities)
+
+  prove every own in ladder.spans {
+    column.has_offer(own, quantities, none) == column.may_use(own, quantities)
+  } by {
+    prove column.is_within(own, own.rung.precision, none)
+  }
 }
 
 // The rules below hold for both calls, with a limit and without one.
 fn column_of(ladder: Ladder, quantities: [Int], limit: Int?) -> Column {
+  spec applied = limit_for(quantities, limit)
+
+  claim succeeds == any own in ladder.spans { column.has_offer(own, quantities, applied) }
+  claim if succeeds {
+    0 <= result.rung < ladder.spans.size
+      and column.is_laid_out(result, ladder.spans[result.rung], quantities, applied)
+  }
+
+  claim if succeeds {
+    result.is_distinct
+      or every own in ladder.spans { not column.can_separate(own, quantities, applied) }
+  }
+
   if limit is some(digits) {
     ladder.column_within(quantities, digits)
   } else {
@@ -118,10 +137,69 @@ fn column_of(ladder: Ladder, quantities: [Int], limit: Int?) -> Column {
   }
 }
 
+// A column is laid out just if some rung and precision fit, and it uses a pair that's on offer.
+pub proof fn column_takes_an_offer(ladder: Ladder, quantities: [Int], limit: Int?) {
+  claim (column_of(ladder, quantities, limit) succeeds) == has_column(ladder, quantities, limit)
+  claim if column_of(ladder, quantities, limit) succeeds {
+    laid_out = column_of(ladder, quantities, limit)
+    is_offered(ladder, laid_out.rung, laid_out.precision, quantities, limit)
+  }
+
+  applied = limit_for(quantities, limit)
+  has_column_as_measured(ladder, quantities, limit, applied)
+  if column_of(ladder, quantities, limit) succeeds {
+    laid_out = column_of(ladder, quantities, limit)
+    offered_as_measured(ladder, laid_out.rung, laid_out.precision, quantities, limit, applied)
+  }
+}
+
+// No cell's number, as it's written in the text, has more digits than the limit.
+pub proof fn no_cell_exceeds_the_limit(ladder: Ladder, quantities: [Int], limit: Int, at: Size) {
+  require at < quantities.size and (ladder.column_within(quantities, limit) succeeds)
+
+  spec laid_out = ladder.column_within(quantities, limit)
+
+  claim if laid_out.labels[at].digits is some(digits) {
+    fixed_point_text(digits, laid_out.precision).count(byte => '0' <= byte <= '9') <= limit
+  } else {
+    0 <= limit
+  }
+
+  column_takes_an_offer(ladder, quantities, limit)
+  column_uses_one_rung(ladder, quantities, limit, at)
+}
+
+// A column with no shared rung fails that way whatever the limit, and no other column does.
+pub proof fn limit_keeps_no_shared_rung(ladder: Ladder, quantities: [Int], limit: Int) {
+  claim (ladder.column_within(quantities, limit) fails NoSharedRung {})
+    == not has_shared_rung(ladder, quantities)
+}
+
+// If nothing fits, the limit that's given works, as does any larger one, and no smaller one does.
+pub proof fn least_limit_is_exact(ladder: Ladder, quantities: [Int], limit: Int, other: Int) {
+  claim if ladder.column_within(quantities, limit) fails NothingFits { least_limit } {
+    (ladder.column_within(quantities, other) succeeds) == (other >= least_limit)
+  }
+}
+
+// An empty column never fails. It has the first rung, at its own precision.
+pub proof fn empty_column_has_the_first_rung(ladder: Ladder, quantities: [Int], limit: Int?) {
+  require quantities.size == 0
+  claim column_of(ladder, quantities, limit) succeeds
+
+  spec laid_out = column_of(ladder, quantities, limit)
+
+  claim laid_out.rung == 0 and laid_out.precision == ladder.rungs()[0].precision
+  claim laid_out.is_distinct
+
+  own = ladder.spans[0]
+  prove column.offers(own, own.rung.precision, none) and column.has_offer(own, quantities, none)
+}
+
 // A column has one rung and one precision, and each text in it shows their number for its quantity,
 // and never "-0". A phrase with no number only appears where the quantity would get it anyway.
 pub proof fn column_uses_one_rung(ladder: Ladder, quantities: [Int], limit: Int?, at: Size) {
-  require at < quantities.size and has_column(ladder, quantities, limit)
+  require at < quantities.size and (column_of(ladder, quantities, limit) succeeds)
 
   spec laid_out = column_of(ladder, quantities, limit)
   spec label = laid_out.labels[at]
@@ -142,13 +220,15 @@ pub proof fn column_uses_one_rung(ladder: Ladder, quantities: [Int], limit: Int?
   prove whole.gives(quantities[at], label)
   grid_rounds_as_specified(whole.rung, whole.counted(magnitude_of(quantities[at])))
   if not whole.shows_number {
+    prove row.with_precision(row.precision).has_clear_wording()
+    prove row.singular is none
     prove ladder.position_of(magnitude_of(quantities[at])) == laid_out.rung
   }
 }
 
 // At its own precision, a rung shows the same number for a quantity by itself and in a column.
 pub proof fn column_agrees_with_label(ladder: Ladder, quantities: [Int], limit: Int?, at: Size) {
-  require at < quantities.size and has_column(ladder, quantities, limit)
+  require at < quantities.size and (column_of(ladder, quantities, limit) succeeds)
 
   spec laid_out = column_of(ladder, quantities, limit)
   spec cell = laid_out.labels[at]
@@ -161,7 +241,7 @@ pub proof fn column_agrees_with_label(ladder: Ladder, quantities: [Int], limit: 
 
 pub proof fn column_keeps_order(ladder: Ladder, quantities: [Int], limit: Int?, i: Size, j: Size) {
   require i < quantities.size and j < quantities.size and quantities[i] <= quantities[j]
-  require has_column(ladder, quantities, limit)
+  require column_of(ladder, quantities, limit) succeeds
 
   spec laid_out = column_of(ladder, quantities, limit)
   spec low = laid_out.labels[i]
@@ -187,7 +267,7 @@ pub proof fn column_range_is_exact(
   at: Size,
   other: Int,
 ) {
-  require at < quantities.size and has_column(ladder, quantities, limit)
+  require at < quantities.size and (column_of(ladder, quantities, limit) succeeds)
 
   spec laid_out = column_of(ladder, quantities, limit)
   spec label = laid_out.labels[at]
@@ -219,8 +299,8 @@ pub proof fn column_text_changes_outside_range(
   later_limit: Int?,
   j: Size,
 ) {
-  require i < earlier.size and has_column(ladder, earlier, earlier_limit)
-  require j < later.size and has_column(ladder, later, later_limit)
+  require i < earlier.size and (column_of(ladder, earlier, earlier_limit) succeeds)
+  require j < later.size and (column_of(ladder, later, later_limit) succeeds)
 
   spec before = column_of(ladder, earlier, earlier_limit)
   spec after = column_of(ladder, later, later_limit)
@@ -244,7 +324,7 @@ pub proof fn column_uses_the_best_rung(
   limit: Int?,
   largest: Size,
 ) {
-  require largest < quantities.size and has_column(ladder, quantities, limit)
+  require largest < quantities.size and (column_of(ladder, quantities, limit) succeeds)
   require every quantity in quantities { absolute(quantity) <= absolute(quantities[largest]) }
 
   spec usual = ladder.label(quantities[largest]).rung
@@ -278,6 +358,7 @@ pub proof fn column_is_distinct_where_possible(
 
   claim column_of(ladder, quantities, limit).is_distinct
 
+  offered_as_measured(ladder, at, precision, quantities, limit, limit_for(quantities, limit))
   own = ladder.spans[at]
   prove every a in quantities {
     every b in quantities {
@@ -286,6 +367,8 @@ pub proof fn column_is_distinct_where_possible(
   } by {
     alike_share_digits(ladder, at, precision, a, b)
   }
+
+  prove column.can_separate(own, quantities, limit_for(quantities, limit))
 }
 
 // So it is if they all belong on a rung with no number, which can only keep them apart by its sign.
@@ -298,11 +381,16 @@ pub proof fn column_is_distinct_by_sign(ladder: Ladder, quantities: [Int], limit
   }
 
   claim column_of(ladder, quantities, limit).is_distinct
+
+  own = ladder.spans[at]
+  prove column.offers(own, own.rung.precision, limit_for(quantities, limit))
+  prove column.separates(column.stretched(own, own.rung.precision), quantities)
+  prove column.can_separate(own, quantities, limit_for(quantities, limit))
 }
 
 // A column that isn't called distinct really does give two different quantities the same text.
 pub proof fn indistinct_column_has_twins(ladder: Ladder, quantities: [Int], limit: Int?) {
-  require has_column(ladder, quantities, limit)
+  require column_of(ladder, quantities, limit) succeeds
 
   spec laid_out = column_of(ladder, quantities, limit)
 
@@ -331,7 +419,7 @@ pub proof fn distinct_column_has_no_twins(
   j: Size,
 ) {
   require i < quantities.size and j < quantities.size and quantities[i] < quantities[j]
-  require has_column(ladder, quantities, limit)
+  require column_of(ladder, quantities, limit) succeeds
 
   spec laid_out = column_of(ladder, quantities, limit)
 
@@ -398,13 +486,17 @@ spec fn fits(ladder: Ladder, at: Int, precision: Int, quantities: [Int], limit: 
 
   row = ladder.spans[at].rung
   allows(row, precision) and every quantity in quantities {
-    if row.phrase.contains(`{n}`) {
-      digits = absolute(signed_digits(ladder, at, precision, quantity))
-      if limit is some(most) { row.with_precision(precision).digit_count(digits) <= most }
-    } else {
-      belongs_on(ladder, at, quantity) and if limit is some(most) { 0 <= most }
-    }
+    (row.phrase.contains(`{n}`) or belongs_on(ladder, at, quantity))
+      and if limit is some(most) { digits_in_cell(ladder, at, precision, quantity) <= most }
   }
+}
+
+spec fn digits_in_cell(ladder: Ladder, at: Int, precision: Int, quantity: Int) -> Int {
+  require 0 <= at < ladder.spans.size and 0 <= precision <= 18
+
+  row = ladder.spans[at].rung.with_precision(precision)
+  if not row.phrase.contains(`{n}`) { return 0 }
+  row.digit_count(absolute(signed_digits(ladder, at, precision, quantity)))
 }
 
 // A rung offers each precision that fits from its own up, or else the greatest lower one that does.
@@ -423,10 +515,26 @@ spec fn is_offered(
     }
 }
 
-// An empty column has no cell to exceed its limit.
-spec fn limit_for(quantities: [Int], limit: Int?) -> column.Limit? {
+spec fn is_largest(magnitude: Int, quantities: [Int]) -> Bool {
+  (every quantity in quantities { absolute(quantity) <= magnitude })
+    and if quantities.size == 0 {
+      magnitude == 0
+    } else {
+      any quantity in quantities { absolute(quantity) == magnitude }
+    }
+}
+
+// The limit as the code applies it. An empty column has no cell to exceed it.
+fn limit_for(quantities: [Int], limit: Int?) -> column.Limit? {
+  claim stands_for(result, quantities, limit)
+
   digits = try limit
   if quantities.size == 0 { none } else { column.Limit { digits, largest: largest_of(quantities) } }
+}
+
+spec fn stands_for(applied: column.Limit?, quantities: [Int], limit: Int?) -> Bool {
+  given = applied else return limit is none or quantities.size == 0
+  quantities.size > 0 and limit == given.digits and is_largest(given.largest, quantities)
 }
 
 spec fn belongs_on(ladder: Ladder, at: Int, quantity: Int) -> Bool {
@@ -516,6 +624,104 @@ proof fn alike_share_digits(ladder: Ladder, at: Size, precision: Int, a: Int, b:
   whole = column.stretched(ladder.spans[at], precision)
   grid_rounds_as_specified(whole.rung, whole.counted(absolute(a)))  // The grid gives a's digits,
   grid_rounds_as_specified(whole.rung, whole.counted(absolute(b)))  // and b's.
+}
+
+// Measuring the largest magnitude's cell is as good as measuring them all.
+proof fn fits_as_measured(
+  ladder: Ladder,
+  at: Size,
+  precision: Int,
+  quantities: [Int],
+  limit: Int?,
+  applied: column.Limit?,
+) {
+  require at < ladder.spans.size and 0 <= precision <= 18 and stands_for(applied, quantities, limit)
+
+  spec own = ladder.spans[at]
+
+  claim fits(ladder, at, precision, quantities, limit)
+    == (column.may_use(own, quantities)
+      and allows(own.rung, precision)
+      and column.is_within(own, precision, applied))
+
+  if own.shows_number and applied is some(given) {
+    prove every quantity in quantities {
+      digits_in_cell(ladder, at, precision, quantity)
+          == column.digit_count(column.stretched(own, precision), absolute(quantity))
+        and column.digit_count(column.stretched(own, precision), absolute(quantity))
+          <= column.digit_count(column.stretched(own, precision), given.largest)
+    } by {
+      cell_is_no_wider(ladder, at, precision, quantity, given.largest)
+    }
+  }
+}
+
+proof fn cell_is_no_wider(
+  ladder: Ladder,
+  at: Size,
+  precision: Int,
+  quantity: Int,
+  largest: Magnitude,
+) {
+  require at < ladder.spans.size and ladder.spans[at].shows_number and 0 <= precision <= 18
+  require absolute(quantity) <= largest
+
+  spec whole = column.stretched(ladder.spans[at], precision)
+
+  claim digits_in_cell(ladder, at, precision, quantity)
+    == column.digit_count(whole, absolute(quantity))
+  claim column.digit_count(whole, absolute(quantity)) <= column.digit_count(whole, largest)
+
+  grid_rounds_as_specified(whole.rung, whole.counted(absolute(quantity)))
+  round_keeps_order(whole.grid, whole.counted(absolute(quantity)), whole.counted(largest))
+  larger_has_no_fewer_digits(whole.rung, whole.mark(absolute(quantity)), whole.mark(largest))
+}
+
+proof fn offered_as_measured(
+  ladder: Ladder,
+  at: Size,
+  precision: Int,
+  quantities: [Int],
+  limit: Int?,
+  applied: column.Limit?,
+) {
+  require at < ladder.spans.size and 0 <= precision <= 18 and stands_for(applied, quantities, limit)
+
+  spec own = ladder.spans[at]
+
+  claim is_offered(ladder, at, precision, quantities, limit)
+    == (column.may_use(own, quantities) and column.offers(own, precision, applied))
+
+  prove every places in 0..=18 {
+    fits(ladder, at, places, quantities, limit)
+      == (column.may_use(own, quantities)
+        and allows(own.rung, places)
+        and column.is_within(own, places, applied))
+  } by {
+    fits_as_measured(ladder, at, places, quantities, limit, applied)
+  }
+}
+
+proof fn has_column_as_measured(
+  ladder: Ladder,
+  quantities: [Int],
+  limit: Int?,
+  applied: column.Limit?,
+) {
+  require stands_for(applied, quantities, limit)
+  claim has_column(ladder, quantities, limit)
+    == any own in ladder.spans { column.has_offer(own, quantities, applied) }
+
+  prove every at, own in ladder.spans {
+    every places in 0..=18 {
+      fits(ladder, at, places, quantities, limit)
+        == (column.may_use(own, quantities)
+          and allows(own.rung, places)
+          and column.is_within(own, places, applied))
+    }
+  } by {
+    fits_as_measured(ladder, at, places, quantities, limit, applied)
+  }
 }
 
 proof fn text_tells_apart(own: Span, a: Int, a_label: Label, b: Int, b_label: Label) {

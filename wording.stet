@@ -124,3 +124,25 @@ proof fn singular_differs(rung: Rung, sign: Bool, is_negative: Bool, digits: Int
   number_is_numeral(is_negative, digits, rung.precision)
   numbers_differ(is_negative, digits, sign, pow10(rung.precision), rung.precision)
 }
+
+pub proof fn larger_has_no_fewer_digits(rung: Rung, low: Int, high: Int) {
+  require rung.has_valid_numbers() and 0 <= low <= high
+  claim rung.digit_count(low) <= rung.digit_count(high)
+
+  digits_are_whole_and_places(rung, low)
+  digits_are_whole_and_places(rung, high)
+  larger_prints_no_shorter(low / pow10(rung.precision), high / pow10(rung.precision))
+}
+
+proof fn digits_are_whole_and_places(rung: Rung, digits: Int) {
+  require rung.has_valid_numbers() and digits >= 0
+  claim rung.digit_count(digits)
+    == signed_decimal(digits / pow10(rung.precision)).size + rung.precision
+}
+
+proof fn larger_prints_no_shorter(low: Int, high: Int) {
+  require 0 <= low <= high
+  claim signed_decimal(low).size <= signed_decimal(high).size
+
+  if low >= 10 { larger_prints_no_shorter(low / 10, high / 10) }
+}
