@@ -87,11 +87,6 @@ pub fn least_limit(spans: [Span], quantities: [Int], largest: Magnitude) -> Int?
 
   var least: Int? = none
   for at, own in spans {
-    invariant (least is none) == every done in spans[..at] { not may_use(done, quantities) }
-    invariant if least is some(digits) {
-      any done in spans[..at] { has_offer(done, quantities, Limit { digits, largest }) }
-    }
-
     invariant every done in spans[..at] {
       if may_use(done, quantities) { least is some(digits) and needs(done, largest, digits) }
     }
@@ -115,14 +110,6 @@ fn least_width(own: Span, largest: Magnitude) -> Int {
 
   var least = width(own, fewest_places(own), largest)
   for precision in fewest_places(own) + 1..most_places(own) + 1 {
-    invariant every done in fewest_places(own)..precision {
-      digit_count(stretched(own, done), largest) >= least
-    }
-
-    invariant any done in fewest_places(own)..=most_places(own) {
-      digit_count(stretched(own, done), largest) == least
-    }
-
     least = min(least, width(own, precision, largest))
   }
 

@@ -364,8 +364,6 @@ pub proof fn column_is_distinct_where_possible(
     every b in quantities {
       b <= a or not column.stretched(own, precision).is_alike(a, b)
     }
-  } by {
-    alike_share_digits(ladder, at, precision, a, b)
   }
 
   prove column.can_separate(own, quantities, limit_for(quantities, limit))
@@ -385,7 +383,6 @@ pub proof fn column_is_distinct_by_sign(ladder: Ladder, quantities: [Int], limit
   own = ladder.spans[at]
   prove column.offers(own, own.rung.precision, limit_for(quantities, limit))
   prove column.separates(column.stretched(own, own.rung.precision), quantities)
-  prove column.can_separate(own, quantities, limit_for(quantities, limit))
 }
 
 // A column that isn't called distinct really does give two different quantities the same text.
@@ -673,6 +670,8 @@ proof fn cell_is_no_wider(
   claim column.digit_count(whole, absolute(quantity)) <= column.digit_count(whole, largest)
 
   grid_rounds_as_specified(whole.rung, whole.counted(absolute(quantity)))
+
+  // The largest magnitude has the largest number, and so the most digits.
   round_keeps_order(whole.grid, whole.counted(absolute(quantity)), whole.counted(largest))
   larger_has_no_fewer_digits(whole.rung, whole.mark(absolute(quantity)), whole.mark(largest))
 }

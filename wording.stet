@@ -129,8 +129,8 @@ pub proof fn larger_has_no_fewer_digits(rung: Rung, low: Int, high: Int) {
   require rung.has_valid_numbers() and 0 <= low <= high
   claim rung.digit_count(low) <= rung.digit_count(high)
 
-  digits_are_whole_and_places(rung, low)
-  digits_are_whole_and_places(rung, high)
+  digits_are_whole_and_places(rung, low)   // Both have the same places,
+  digits_are_whole_and_places(rung, high)  // so only their whole parts are compared.
   larger_prints_no_shorter(low / pow10(rung.precision), high / pow10(rung.precision))
 }
 
