@@ -1,5 +1,5 @@
 // A program that uses the package: follower counts, the age of a post, and columns of file sizes.
-import ladder { Ladder, Rung }
+import ladder { Column, Ladder, NothingFits, Rung }
 
 const minute = 60
 const hour = 60 * minute
@@ -42,18 +42,32 @@ fn show_redraws() {
 }
 
 fn show_columns() {
+  unit = Rung { threshold: 0, precision: 1, fewest_places: 0, most_places: 2, phrase: "" }
   sizes = Ladder.new([
     Rung { threshold: 0, phrase: `{n} B` },
-    Rung { threshold: 1 << 10, divisor: 1 << 10, precision: 1, phrase: `{n} KiB` },
-    Rung { threshold: 1 << 20, divisor: 1 << 20, precision: 1, phrase: `{n} MiB` },
+    Rung { ..unit, threshold: 1 << 10, divisor: 1 << 10, phrase: `{n} KiB` },
+    Rung { ..unit, threshold: 1 << 20, divisor: 1 << 20, phrase: `{n} MiB` },
   ])
 
   Console.print("Columns of file sizes")
-  for bytes in [[400_000, 2_100_000, 7_300_000], [400_000, 2_100_000, 2_110_000]] {
-    texts = sizes.column(bytes).labels.map(label => label.text)
-    Console.print("  {bytes} is {texts.join(", ")}")
+  for largest in [7_300_000, 2_110_000, 2_100_200] {
+    bytes = [400_000, 2_100_000, largest]
+    Console.print("  {bytes} is {cells(sizes.column(bytes))}")
+  }
+
+  downloads = [7_300_000, 123_400_000, 123_420_000]
+  Console.print("{downloads} in a narrow column")
+  for limit in reverse 2..=5 {
+    column = sizes.column_within(downloads, limit) catch NothingFits { least_limit } {
+      Console.print("  {limit} digits: nothing fits in fewer than {least_limit}")
+      continue
+    }
+
+    Console.print("  {limit} digits: {cells(column)}")
   }
 }
+
+fn cells(column: Column) -> Text { column.labels.map(label => label.text).join(", ") }
 
 fn main() {
   show_counts()

@@ -1,6 +1,6 @@
 import system { FakeLog, FakeStdout }
 
-test "the demo shows a spill, a redraw and a column" {
+test "the demo shows a spill, a redraw, and columns with places and limits" {
   var stdout = FakeStdout.new()
   code = with Console = edit stdout, Log = FakeLog.new() { main() }
   expect code == 0
@@ -8,5 +8,9 @@ test "the demo shows a spill, a redraw and a column" {
   lines = stdout.out.utf8_lossy().lines().map(line => "{line.trim()}")
   expect lines.has("999500 is 1.0 million, as is 999500 to 1049999")
   expect lines.has("3540 s is 59 minutes ago: redraw in 30 s")
-  expect lines.has("[400000, 2100000, 2110000] is 390.6 KiB, 2050.8 KiB, 2060.5 KiB")
+  expect lines.has("[400000, 2100000, 2110000] is 0.38 MiB, 2.00 MiB, 2.01 MiB")
+  expect lines.has("[400000, 2100000, 2100200] is 390.6 KiB, 2050.8 KiB, 2051.0 KiB")
+  expect lines.has("5 digits: 6.96 MiB, 117.68 MiB, 117.70 MiB")
+  expect lines.has("3 digits: 7 MiB, 118 MiB, 118 MiB")
+  expect lines.has("2 digits: nothing fits in fewer than 3")
 }
