@@ -1,5 +1,5 @@
-// Runs a long ladder and a column of a million quantities through a built program.
-import ladder { Ladder, Rung }
+// Runs a long ladder and columns of a million quantities through a built program.
+import ladder { Ladder, NothingFits, Rung }
 
 type Wrong { what: Text }
 
@@ -31,6 +31,25 @@ fn count_labels(ladder: Ladder) -> Int {
   count
 }
 
+// No offer keeps these quantities apart, so all twenty have to be tried in full.
+fn check_places() {
+  ladder = Ladder.new(List.filled_by(5, power => Rung {
+    threshold: if power == 0 { 0 } else { 1000.pow(power + 2) },
+    divisor: 1000.pow(power + 2),
+    most_places: 3,
+    phrase: `{n}e` + "{3 * power + 6}",
+  }))
+
+  quantities = List.filled_by(1_000_000, i => Int.min_value() + i * 7919 % 1_000_000 * 100)
+  column = ladder.column_within(quantities, 16)
+  if column.rung != 0 or column.precision != 3 or column.is_distinct {
+    fail Wrong { what: "the column with places" }
+  }
+
+  _ = ladder.column_within(quantities, 0) catch NothingFits { least_limit: 1 } { return }
+  fail Wrong { what: "a limit of 0" }
+}
+
 fn main() {
   // On each side of zero, six rungs show 1 to 999, and the last shows 1 to 9.
   if count_labels(powers()) != 1 + 2 * (6 * 999 + 9) { fail Wrong { what: "the count of labels" } }
@@ -42,4 +61,6 @@ fn main() {
   // These are a million apart, and out of order.
   column = powers().column(List.filled_by(1_000_000, i => i * 7919 % 1_000_000 * 1_000_000))
   if column.rung != 2 or not column.is_distinct { fail Wrong { what: "the column's rung" } }
+
+  check_places()
 }
