@@ -1,5 +1,5 @@
 # ladder
-A Stet package that turns a whole number into a label such as "1.2 million", "3 hours ago" or "under a minute", from a table that you supply. It allows for rounding that spills over a threshold, says when the label will change, and can pick one unit for a whole column.
+A Stet package that turns a whole number into a label such as "1.2 million", "3 hours ago" or "under a minute", from a table that you supply. It allows for rounding that spills over a threshold, says when the label will change, and can pick one unit and precision for a whole column, within a limit on its digits.
 
 Add it to a project with `stet add DIR units/ladder`, where DIR is this folder. Then:
 
@@ -10,18 +10,22 @@ fn main() {
   counts = Ladder.new([
     Rung { threshold: 0, phrase: `{n}` },
     Rung { threshold: 1000, divisor: 1000, phrase: `{n}K` },
-    Rung { threshold: 1_000_000, divisor: 1_000_000, precision: 1, phrase: `{n} million` },
+    Rung { threshold: 1_000_000, divisor: 1_000_000, precision: 1, most_places: 3, phrase: `{n}M` },
   ])
 
   Console.print(counts.label(999_499).text)  // 999K
-  Console.print(counts.label(999_500).text)  // 1.0 million, and not 1000K
+  Console.print(counts.label(999_500).text)  // 1.0M, and not 1000K
 
   label = counts.label(1_234_567)
-  Console.print("{label.text}: {label.first} to {label.last}")  // 1.2 million: 1150000 to 1249999
+  Console.print("{label.text}: {label.first} to {label.last}")  // 1.2M: 1150000 to 1249999
 
-  // Both would be "1.2 million", so the column steps down a rung: 1200K, 1240K
+  // Both would be "1.2M", so the column adds a place: 1.20M, 1.24M
   column = counts.column([1_200_000, 1_240_000])
   Console.print(column.labels.map(cell => cell.text).join(", "))
+
+  // With no limit, these would be written out in full. In 4 digits, both are 5.0M.
+  narrow = counts.column_within([5_000_000, 5_000_001], 4)
+  Console.print(narrow.labels.map(cell => cell.text).join(", "))
 }
 ```
 
@@ -33,21 +37,28 @@ demo/main.stet also shows relative times and file sizes.
 | `threshold` | | Where the rung takes over. The first is 0, and they rise. |
 | `divisor` | 1 | How much of the quantity makes one unit. |
 | `precision` | 0 | Decimal places, from 0 to 18. Trailing zeros are kept. |
+| `fewest_places` | `precision` | The fewest decimal places that a column may use to fit a limit. |
+| `most_places` | `precision` | The most decimal places that a column may use. |
 | `rounding` | `:half_up` | Or `:down` (toward zero), `:up` (away from it), `:half_down` or `:half_even`. |
 | `phrase` | | The wording, with `{n}` for the number. Write it in backticks, so that Stet leaves the braces alone. With no `{n}`, the whole rung has one label. |
 | `singular` | none | The wording when the number is exactly one, such as "an hour ago". |
 
 ## The calls
 - **`Ladder.new(rungs)`** checks the table. It fails with an `InvalidRung`, which says which rung and why, if a rung is malformed or could never be used, or if a larger quantity would look smaller, as when "99 days" is followed by "3 months".
+  - Unless 0 ≤ `fewest_places` ≤ `precision` ≤ `most_places` ≤ 18, the flaw is `precision_out_of_range`. A singular has to be clear at every precision in that range, so "1 km" will do where "1.0 km" won't. Otherwise the places have no effect on single labels, or on a phrase with no number.
   - A phrase with no number counts as the amount that its rung would have shown. So for "just now" to last until "1 minute" at 90 seconds, give both rungs `divisor: 60, rounding: :down`.
 - **`ladder.label(quantity)`** returns a `Label` for any Int. A negative quantity is labeled as its magnitude, with a minus sign unless that's the label of 0.
   - `text` is what to show. To word it yourself, as for another locale, use `rung`, `is_negative` and `digits` (12 for 1.2).
   - `first` and `last` are the ends of the range that shares the label, both included. `next_change()` and `previous_change()` are the quantities just outside it, or none at the ends of Int.
-- **`ladder.column(quantities)`** returns a `Column`, with its `rung`, its `labels` in your order, and `is_distinct`, which says whether different quantities all got different labels.
-  - It uses the rung that gives the most different labels. Among equals, that's the largest magnitude's own rung, or else the nearest below, or else the nearest above.
-  - A quantity that belongs on that rung gets the number that it has by itself, even if it spilled into it. The others are simply rounded, so nothing spills out of the rung. Each label's range is for the column's rung.
+- **`ladder.column(quantities)`** returns a `Column`, with its `rung` and `precision`, its `labels` in your order, and `is_distinct`, which says whether different quantities all got different labels. Each label's text, digits and range are for that rung and precision.
+  - Each rung offers every precision from its own up to its most, and the column takes the offer that gives the most different labels. Among equals, that's the largest magnitude's own rung, or else the nearest below, or else the nearest above, and on it the fewest places.
+  - At the rung's own precision, a quantity that belongs on that rung gets the number that it has by itself, even if it spilled into it. Everything else is simply rounded, so nothing spills out of the rung.
   - A phrase with no number is only used if every quantity belongs on that rung. So on a ladder with no numbers at all, it can fail with `NoSharedRung`.
-  - It sorts the quantities, and at worst then goes through them once for each rung.
+  - It sorts the quantities, and at worst then goes through them once for each offer.
+- **`ladder.column_within(quantities, limit)`** does the same, with no more than `limit` digits in any cell. "-0.25M" has three, a singular counts as its number, and a phrase with no number has none.
+  - A rung only offers the precisions that fit. If its own doesn't, it also offers the greatest lower one that does, down to its fewest.
+  - It fails with `NoSharedRung` wherever `column` would. Otherwise, if there's no offer, it fails with `NothingFits`, whose `least_limit` is the least that would have worked.
+  - Any Int is a valid limit, and an empty column never fails. The limit doesn't narrow a label's range.
 
 ## What's proved
 These hold for every accepted table and every Int (rules.stet).
@@ -60,24 +71,24 @@ These hold for every accepted table and every Int (rules.stet).
 - Its range holds exactly the quantities with the same rung and text, which are also those with the same rung, sign and digits. So an accepted singular is never the text of another number on its rung.
 - `next_change()` and `previous_change()` are the quantities just outside that range, and none only at the ends of Int.
 
-**A column**
-- It fails just if no rung has a number and the quantities don't all belong on one rung.
-- It uses one rung. A quantity that belongs on that rung shows the number that it has by itself, and any other is divided and rounded as that rung says. Each text is made from that number as above, and a larger quantity never shows a smaller one. A phrase with no number is only given to quantities that would get it anyway.
-- No other rung that it may use would merge fewer quantities, where one is merged if it shares its label with the next smaller one. Among equals, it's the largest magnitude's own rung, or else the nearest below, or else the nearest above.
-- Each label's range holds exactly the quantities that the column's rung gives that label, whether or not they're in the column.
-- `is_distinct` is true just if different quantities all have different texts. It is true if any rung that the column may use keeps them apart.
+**A column, with a limit or without**
+- It fails with `NoSharedRung` just if no rung has a number and the quantities don't all belong on one rung. Otherwise it fails just if no rung and precision fit the limit. An empty one never fails, and has the first rung at its own precision.
+- No cell's number has more digits than the limit. If nothing fits, the `least_limit` works, as does any larger limit, and no smaller one does.
+- It uses one rung and one precision, which are on offer. At the rung's own precision, a quantity that belongs on that rung shows the number that it has by itself. Any other number is the quantity, divided and rounded to the column's precision as that rung says. Each text is made from that number as above, and a larger quantity never shows a smaller one. A phrase with no number is only given to quantities that would get it anyway.
+- No other offer would merge fewer quantities, where one is merged if it shares its label with the next smaller one. Among equals, it's the largest magnitude's own rung, or else the nearest below, or else the nearest above, and on it the fewest places.
+- Each label's range holds exactly the quantities that the column's rung and precision give that label, whether or not they're in the column or fit the limit.
+- `is_distinct` is true just if different quantities all have different texts. It is true if any offer keeps them apart.
 
 **A table**
-- It's only refused for a flaw that the rung which is named really has, so a table with none is accepted. For `never_used` and `steps_backward`, a phrase with no number counts as the amount that its rung would have shown. For `ambiguous_singular`, that stops at the singular being the phrase with something else in place of `{n}`. That this something is a number is only tested.
-- One with `{n}` twice in a phrase or a singular is refused.
+- It's only refused for a flaw that the rung which is named really has, so a table with none is accepted. For `never_used` and `steps_backward`, a phrase with no number counts as the amount that its rung would have shown. For `ambiguous_singular`, that stops at the singular being the phrase with something else in place of `{n}`, at some precision that the rung allows. That this something is a number is only tested.
+- One with `{n}` twice in a phrase or a singular is refused, as is one whose precision or places are out of range.
 - No table or quantity makes the package panic or overflow.
 
 **Where the proofs stop.** They're about calls that return, so they assume that memory doesn't run out, as it could while a label's text is built, and they say nothing of time. They rely on the claims of Stet's standard library, as for printing an integer. Amounts go by the divisors, so nothing checks that your phrases name the right units. No rule is left to a check at run time, other than those that `Ladder.new` makes of your table.
 
 ## What's only tested
-- That an empty column uses the first rung.
 - That the earliest rung is the one named, if several are never used or step backward.
 - That a singular is refused if it has a number that no label would spell that way, such as "+7 days".
 - That a singular such as "in no days" is accepted for "in {n} days".
 
-A slow model in tests/ also checks labels, ranges, columns and refusals on generated tables, both small and huge. test/large.stet runs a ladder of 100,000 rungs and a column of a million quantities.
+A slow model in tests/ also checks labels, ranges, columns, limits and refusals on generated tables, both small and huge. test/large.stet runs a ladder of 100,000 rungs and columns of a million quantities, with and without places and a limit.
