@@ -1,28 +1,35 @@
 # Notes
 
 ## Open questions
-- **May places that are out of range get a flaw of their own?** Taken as no, since programs that don't use places must still build and give the same answers. A new `Flaw` would break each `match` on one, and new wording would change what they print. So it's `precision_out_of_range`, whose message only mentions the precision.
-- **Must a pattern that lists every field of a `Rung` or a `Column` still build?** Taken as no, since the places and the column's precision have to go somewhere, and Stet refuses such a pattern once any field is added. It needs a `..`. Code that builds either record is unaffected.
+- **May a trace wording be refused for reading like another label?** Taken as yes, though the ticket gives only two reasons to refuse one. With the phrase "{n} MB", the trace wording "{n} MB" would give one text two ranges, against rule 3, and "0 MB" would read as zero, against rule 9. The flaw is `ambiguous_trace`.
+- **How should a negative trace read?** Taken as any other negative does: its magnitude's label, with a minus sign just before the number. That gives "<-0.1 MB", which is about the magnitude, and is wrong if it's read as an inequality. "-<0.1 MB" is the other choice. It needs some sign, or its range would have a hole at 0.
 
 ## Rules that always hold
 1. I never see a thousand thousands in a single label: a value that rounds up to the next threshold uses the next rung, and no other value does so early.
 2. A larger quantity never displays as a smaller one, by itself or in a column at any precision.
 3. The range that I'm given holds exactly the quantities that get that label from that rung at that precision, so I redraw neither late nor for nothing.
-4. The number that I see is my quantity, divided and rounded as its rung says. At the rung's own precision, one that spilled over is shown as the threshold that it reached, in a column too.
+4. The number that I see is my quantity, divided and rounded as its rung says. At the rung's own precision, one that spilled over is shown as the threshold that it reached, in a column too. A trace has the digits 0, and shows the smallest step in their place.
 5. A column uses one rung and one precision, and if any pair on offer keeps its different values apart, they're kept apart.
 6. Once my table is accepted, every Int gets a label, with no overflow or panic.
 7. My table is only refused for a flaw that it really has.
 8. No cell ever has more digits than my limit. If I'm told that nothing fits, the limit that I'm given works, and no smaller one does.
+9. On a rung with a trace wording, only 0 reads as zero.
+10. If my ladder has no trace wording, traces change none of its labels or columns, and don't slow it down.
 
 ## Other rules
 - Negatives are labeled, as their magnitude with a minus sign. For other wording, as in "in 3 hours", a caller keeps a second ladder.
 - A column may show a thousand thousands, as in "999K" and "1000K".
 - A table that steps backward is refused, even from a phrase with no number.
-- A label may read "-0.0K", as -1 does if the first rung is "none" and the next begins at 1. Without the sign, its range would have a hole.
+- With no trace wording, a label may read "-0.0K", as -1 does if the first rung is "none" and the next begins at 1. Without the sign, its range would have a hole.
 - A rung is refused unless 0 ≤ fewest places ≤ precision ≤ most places ≤ 18, or if its singular would be refused at any precision in that range. Both default to the precision. Otherwise they have no effect on single labels, or on a phrase with no number.
+- A precision outside 0 to 18 is `precision_out_of_range`, whatever the places are. Otherwise, places that are out of range are `places_out_of_range`, whose message names the fewest and the most places.
+- A rung's trace wording replaces its phrase when the quantity isn't 0 but its number would be zero, by itself or in a column. Its `{n}` is the smallest step at the precision in use, and the singular plays no part in it. The label has the digits 0, and says that it's a trace.
+- On such a rung, 0, the positive traces and the negative traces are three labels with a range each, so a column counts them as kept apart.
+- A trace counts as zero when amounts are compared, so a later rung with no trace wording may still begin at "0.0".
+- A trace wording is refused if it has `{n}` twice, or if the phrase has no number. So is one that, with either sign and at any precision that the rung allows, reads like the phrase with a number or has the singular's text. A number here is any decimal or float, even 1.
 - In a column, each rung offers every precision that fits, from its own up to its most. Only if its own doesn't fit does it also offer the greatest lower one that does, down to its fewest. The column takes the offer with the most different labels, and among equals the usual rung, and on it the fewest places.
 - At any precision but the rung's own, a column simply divides and rounds every quantity, so nothing spills.
-- A limit counts all the digits of a cell's number, so "-0.25M" has three. A singular counts as the number that it stands for, and a phrase with no number has none. Any integer is a valid limit, and it doesn't narrow a range.
+- A limit counts all the digits of a cell's number, so "-0.25M" has three. A singular counts as the number that it stands for, a trace as the zero that it replaces, and a phrase with no number has none. Any integer is a valid limit, and it doesn't narrow a range.
 - A column with no shared rung fails that way whatever the limit.
 - A phrase with no number still has a divisor, precision and rounding. They decide when it spills over, and the amount that the next rung's first label mustn't fall below.
 - The minus sign goes just before the number, or in front of a phrase that has none: "-3K", "-an hour ago".
@@ -30,5 +37,6 @@
 - The singular also applies at a precision above 0, as in "1.0 mile".
 - A rung is refused if a phrase has `{n}` twice, if it has a singular but no `{n}` in its phrase, or if its singular reads like its phrase with another number. "1 km" may be the singular of "{n} km" at any precision, as may "1.0 km" at a precision of 1. Any other decimal or float counts as another number, even "+1 km", or "1.0 km" at a precision of 2. "1,000 km" doesn't count as a number.
 - Two rungs may give the same text. Each has its own range.
-- In a column, a quantity that's too small to spill into the rung is simply rounded, so it may show as "0.0 million".
+- In a column, a quantity that's too small to spill into the rung is simply rounded, so it may show as "0.0 million", or as a trace.
 - An empty column never fails, whatever the limit. It uses the first rung at its own precision, and is distinct.
+- A caller who lists every flaw, or every field of a record, may have to allow for a new one in any later version.
