@@ -45,7 +45,7 @@ demo/main.stet also shows relative times and file sizes.
 
 ## The calls
 - **`Ladder.new(rungs)`** checks the table. It fails with an `InvalidRung`, which says which rung and why, if a rung is malformed or could never be used, or if a larger quantity would look smaller, as when "99 days" is followed by "3 months".
-  - Unless 0 ≤ `fewest_places` ≤ `precision` ≤ `most_places` ≤ 18, the flaw is `precision_out_of_range`. A singular has to be clear at every precision in that range, so "1 km" will do where "1.0 km" won't. Otherwise the places have no effect on single labels, or on a phrase with no number.
+  - Unless 0 ≤ `fewest_places` ≤ `precision` ≤ `most_places` ≤ 18, the flaw is `places_out_of_range`, or `precision_out_of_range` if the precision itself isn't from 0 to 18. A singular has to be clear at every precision in that range, so "1 km" will do where "1.0 km" won't. Otherwise the places have no effect on single labels, or on a phrase with no number.
   - A phrase with no number counts as the amount that its rung would have shown. So for "just now" to last until "1 minute" at 90 seconds, give both rungs `divisor: 60, rounding: :down`.
 - **`ladder.label(quantity)`** returns a `Label` for any Int. A negative quantity is labeled as its magnitude, with a minus sign unless that's the label of 0.
   - `text` is what to show. To word it yourself, as for another locale, use `rung`, `is_negative` and `digits` (12 for 1.2).

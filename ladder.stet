@@ -41,7 +41,9 @@ pub fn Ladder.new(rungs: [Rung]) -> Ladder fails InvalidRung {
   claim if succeeds { result.rungs() == rungs }
   claim if succeeds {
     every row in rungs {
-      not row.has_flaw(:repeated_number) and not row.has_flaw(:precision_out_of_range)
+      not row.has_flaw(:repeated_number)
+        and not row.has_flaw(:precision_out_of_range)
+        and not row.has_flaw(:places_out_of_range)
     }
   }
 

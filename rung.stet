@@ -23,8 +23,8 @@ pub data Rung {
   singular: Text? = none,
 }
 
-// Why a rung was refused. The last four are about its place in the ladder. The fewest and the most
-// places count as precisions, since a case of their own would break each caller's `match`.
+// Why a rung was refused. The four from `not_from_zero` are about its place in the ladder. A new
+// flaw goes at the end, so that the others keep their numbers.
 pub table Flaw            | explanation: Str {
   divisor_not_positive    | "its divisor must be at least 1"
   precision_out_of_range  | "its precision must be from 0 to 18"
@@ -35,6 +35,7 @@ pub table Flaw            | explanation: Str {
   out_of_order            | "its threshold must be above the one before"
   never_used              | "even its own threshold rounds up to the next rung"
   steps_backward          | "its first label would show less than the last label of the rung before"
+  places_out_of_range     | "it must have 0 <= fewest places <= precision <= most places <= 18"
 }
 
 // Returns what's wrong with this rung by itself, if anything.
@@ -44,9 +45,8 @@ internal fn Rung.flaw(self) -> Flaw? {
   claim if result is some(flaw) { @has_flaw(flaw) }
 
   if @divisor < 1 { return :divisor_not_positive }
-  if not (0 <= @fewest() <= @precision <= @most() <= max_precision) {
-    return :precision_out_of_range
-  }
+  if not (0 <= @precision <= max_precision) { return :precision_out_of_range }
+  if not (0 <= @fewest() <= @precision <= @most() <= max_precision) { return :places_out_of_range }
 
   if @phrase.count(slot) > 1 { return :repeated_number }
 
@@ -169,10 +169,10 @@ pub spec fn Rung.has_usable_places(self) -> Bool {
 pub spec fn Rung.has_flaw(self, flaw: Flaw) -> Bool {
   match flaw {
     :divisor_not_positive => @divisor < 1
-    :precision_out_of_range => @precision < 0
-      or @precision > 18
-      or (@fewest_places is some(fewest) and (fewest < 0 or fewest > @precision))
-      or (@most_places is some(most) and (most < @precision or most > 18))
+    :precision_out_of_range => @precision < 0 or @precision > 18
+    :places_out_of_range => 0 <= @precision <= 18
+      and ((@fewest_places is some(fewest) and (fewest < 0 or fewest > @precision))
+        or (@most_places is some(most) and (most < @precision or most > 18)))
     :repeated_number =>
       @phrase.count(`{n}`) > 1 or (@singular is some(singular) and singular.count(`{n}`) > 1)
     :singular_without_number => @singular is not none and not @phrase.contains(`{n}`)

@@ -66,8 +66,24 @@ test "the precision must lie between the fewest and the most places, and those f
   row = Rung { threshold: 0, precision: 1, phrase: each(`{n} km`, "near") }
   expect Ladder.new([Rung { ..row, fewest_places, most_places }]) fails InvalidRung {
     position: 0,
-    flaw: :precision_out_of_range,
+    flaw: :places_out_of_range,
   }
+}
+
+test "one of the places is enough to be refused for, and the message names them" {
+  row = Rung { threshold: 0, precision: 1, phrase: `{n} km` }
+  refusal = InvalidRung { position: 0, flaw: :places_out_of_range }
+  expect Ladder.new([Rung { ..row, most_places: each(0, 19) }]) fails refusal
+  expect Ladder.new([Rung { ..row, fewest_places: each(-1, 2) }]) fails refusal
+  expect "{refusal}" == "rung 0: it must have 0 <= fewest places <= precision <= most places <= 18"
+}
+
+test "a precision that's out of range is the flaw, whatever the places are" {
+  row = Rung { threshold: 0, precision: each(-1, 19), phrase: `{n} km` }
+  refusal = InvalidRung { position: 0, flaw: :precision_out_of_range }
+  expect Ladder.new([row]) fails refusal
+  expect Ladder.new([Rung { ..row, most_places: 2 }]) fails refusal
+  expect "{refusal}" == "rung 0: its precision must be from 0 to 18"
 }
 
 test "either of the places may be given alone, and neither changes a single label" {
