@@ -544,7 +544,7 @@ spec fn is_worded_by(label: Label, row: Rung) -> Bool {
   require row.has_valid_numbers()
 
   if label.digits is some(digits) {
-    label.text == row.wording(label.is_negative, digits)
+    label.text == row.wording(label.is_negative, digits, label.is_trace)
   } else {
     label.text == if label.is_negative { "-" + row.phrase } else { row.phrase }
   }

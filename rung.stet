@@ -21,6 +21,9 @@ pub data Rung {
   phrase: Text,
   // The wording when the number is exactly one, as in "an hour ago". It may have an {n} too.
   singular: Text? = none,
+  // The wording when the quantity isn't 0 but its number would be zero, as in "<{n} MB" or "a
+  // trace". Its {n} is the smallest step at the precision in use.
+  trace: Text? = none,
 }
 
 // Why a rung was refused. The four from `not_from_zero` are about its place in the ladder. A new
@@ -36,6 +39,7 @@ pub table Flaw            | explanation: Str {
   never_used              | "even its own threshold rounds up to the next rung"
   steps_backward          | "its first label would show less than the last label of the rung before"
   places_out_of_range     | "it must have 0 <= fewest places <= precision <= most places <= 18"
+  trace_without_number    | `it has a trace wording, but its phrase has no {n}`
 }
 
 // Returns what's wrong with this rung by itself, if anything.
@@ -50,6 +54,12 @@ internal fn Rung.flaw(self) -> Flaw? {
 
   if @phrase.count(slot) > 1 { return :repeated_number }
 
+  @singular_flaw() else @trace_flaw()
+}
+
+fn Rung.singular_flaw(self) -> Flaw? {
+  require 0 <= @fewest() <= @most() <= max_precision
+
   singular = try @singular
   if singular.count(slot) > 1 { return :repeated_number }
 
@@ -60,6 +70,14 @@ internal fn Rung.flaw(self) -> Flaw? {
       return :ambiguous_singular
     }
   }
+
+  none
+}
+
+fn Rung.trace_flaw(self) -> Flaw? {
+  trace = try @trace
+  if trace.count(slot) > 1 { return :repeated_number }
+  if not @shows_number() { return :trace_without_number }
 
   none
 }
@@ -79,11 +97,14 @@ internal fn Rung.grid(self) -> Grid {
 internal fn Rung.shows_number(self) -> Bool { @phrase.contains(slot) }
 
 // Words a number that's given without its decimal point, so that 12 is 1.2 at a precision of 1.
-internal fn Rung.text(self, is_negative: Bool, digits: i128) -> Text {
+// The caller says whether it's a trace, since that depends on the quantity.
+internal fn Rung.text(self, is_negative: Bool, digits: i128, is_trace: Bool = false) -> Text {
   require 0 <= @precision <= max_precision, digits >= 0
-  claim result == @wording(is_negative, digits)
+  claim result == @wording(is_negative, digits, is_trace)
 
   sign = if is_negative { "-" } else { "" }
+  if is_trace and @trace is some(trace) { return fill(trace, sign, decimal(1, @precision)) }
+
   number = decimal(digits, @precision)
   if @singular is some(singular) and digits == 10.pow(@precision) {
     fill(singular, sign, number)
@@ -92,7 +113,7 @@ internal fn Rung.text(self, is_negative: Bool, digits: i128) -> Text {
   }
 }
 
-// Counts a number's digits on both sides of its point, even if the singular stands in for it.
+// Counts a number's digits on both sides of its point, even if other wording stands in for it.
 internal fn Rung.width(self, digits: i128) -> Int {
   require 0 <= @precision <= max_precision, digits >= 0
   claim result == @digit_count(digits)
@@ -173,8 +194,10 @@ pub spec fn Rung.has_flaw(self, flaw: Flaw) -> Bool {
     :places_out_of_range => 0 <= @precision <= 18
       and ((@fewest_places is some(fewest) and (fewest < 0 or fewest > @precision))
         or (@most_places is some(most) and (most < @precision or most > 18)))
-    :repeated_number =>
-      @phrase.count(`{n}`) > 1 or (@singular is some(singular) and singular.count(`{n}`) > 1)
+    :repeated_number => @phrase.count(`{n}`) > 1
+      or (@singular is some(singular) and singular.count(`{n}`) > 1)
+      or (@trace is some(trace) and trace.count(`{n}`) > 1)
+    :trace_without_number => @trace is not none and not @phrase.contains(`{n}`)
     :singular_without_number => @singular is not none and not @phrase.contains(`{n}`)
     :ambiguous_singular => @singular is some(singular) and any precision in @fewest()..=@most() {
       @with_precision(precision).differs_only_in_slot(singular, "")

@@ -11,6 +11,8 @@ pub data Label {
   // The number without its sign or decimal point, so 12 for "1.2 million". It's none if the rung's
   // phrase has no number.
   digits: i128?,
+  // Whether the text is the rung's trace wording. If so, the digits are 0 and the quantity isn't.
+  is_trace: Bool = false,
   // The least and the greatest quantity that this rung gives this label.
   first: Int,
   last: Int,
@@ -63,11 +65,13 @@ pub fn Span.label(self, quantity: Int) -> Label {
   mark = @mark(magnitude_of(quantity))
   (first, last) = @range(quantity)
   is_negative = last < 0
+  is_trace = quantity != 0 and @has_traces_at(mark)
   Label {
-    text: @rung.text(is_negative, mark),
+    text: @rung.text(is_negative, mark, is_trace),
     rung: @position,
     is_negative,
     digits: if @shows_number { mark } else { none },
+    is_trace,
     first,
     last,
   }
@@ -102,8 +106,15 @@ fn Span.magnitudes_like(self, magnitude: Magnitude) -> (i128, i128) {
   mark = @mark(magnitude)
   least = @first_counted_as(@grid.first_reaching(mark))
   beyond = @first_counted_as(@grid.first_reaching(mark + 1))
+  if @has_traces_at(mark) {
+    return if magnitude == 0 { (0, 0) } else { (max(@first, 1), min(beyond - 1, @last)) }
+  }
+
   (max(least, @first), min(beyond - 1, @last))
 }
+
+// Whether the magnitudes at a mark are traces, apart from 0 itself.
+fn Span.has_traces_at(self, mark: i128) -> Bool { mark == 0 and @rung.trace is not none }
 
 // Returns the least whole number that counts as `target` or more.
 fn Span.first_counted_as(self, target: i128) -> i128 {
@@ -150,7 +161,8 @@ pub spec fn Span.gives(self, quantity: Int, label: Label) -> Bool {
     and label.rung == @position
     and label.is_negative == @shows_minus(quantity)
     and label.digits == @digits(quantity)
-    and label.text == @rung.wording(label.is_negative, @mark(max(quantity, -quantity)))
+    and label.text
+      == @rung.wording(label.is_negative, @mark(max(quantity, -quantity)), label.is_trace)
     and every other: Int {
       (label.first <= other <= label.last) == @is_alike(quantity, other)
     }

@@ -2,9 +2,13 @@
 part of rung
 
 // The text for a sign and some digits: the number to this rung's precision, in the singular if it's
-// exactly one, and otherwise in the phrase.
-pub spec fn Rung.wording(self, is_negative: Bool, digits: Int) -> [u8] {
+// exactly one, and otherwise in the phrase. A trace has the smallest step in its own wording.
+pub spec fn Rung.wording(self, is_negative: Bool, digits: Int, is_trace: Bool) -> [u8] {
   require 0 <= @precision <= max_precision
+
+  if is_trace and @trace is some(trace) {
+    return filled(trace, sign_text(is_negative), fixed_point_text(1, @precision))
+  }
 
   number = fixed_point_text(digits, @precision)
   if @singular is some(singular) and digits == 10.power(@precision) {
@@ -80,7 +84,7 @@ spec fn is_numeral(text: [u8]) -> Bool {
 
 pub proof fn wordings_differ(rung: Rung, a_negative: Bool, a: Int, b_negative: Bool, b: Int) {
   require rung.has_valid_numbers() and rung.has_clear_wording() and a >= 0 and b >= 0
-  claim (rung.wording(a_negative, a) == rung.wording(b_negative, b))
+  claim (rung.wording(a_negative, a, false) == rung.wording(b_negative, b, false))
     == (a_negative == b_negative and (a == b or not rung.phrase.contains(`{n}`)))
 
   one = 10.power(rung.precision)
@@ -116,7 +120,8 @@ proof fn slot_reads_back(phrase: [u8], sign: [u8], number: [u8]) {
 proof fn singular_differs(rung: Rung, sign: Bool, is_negative: Bool, digits: Int) {
   require rung.has_valid_numbers() and rung.has_clear_wording() and rung.singular is not none
   require digits >= 0 and digits != 10.power(rung.precision)
-  claim rung.wording(sign, 10.power(rung.precision)) != rung.wording(is_negative, digits)
+  claim rung.wording(sign, 10.power(rung.precision), false)
+    != rung.wording(is_negative, digits, false)
 
   prove pow10(rung.precision) == 10.power(rung.precision)
 

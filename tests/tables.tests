@@ -58,6 +58,22 @@ pub fn durations_with_places() -> Ladder {
   ])
 }
 
+pub fn sizes() -> Ladder {
+  Ladder.new([
+    Rung { threshold: 0, phrase: `{n} B` },
+    Rung { threshold: 1000, divisor: 1000, precision: 1, phrase: `{n} kB` },
+    Rung {
+      threshold: 1_000_000,
+      divisor: 1_000_000,
+      precision: 1,
+      fewest_places: 0,
+      most_places: 2,
+      phrase: `{n} MB`,
+      trace: `<{n} MB`,
+    },
+  ])
+}
+
 pub fn quintillions() -> Ladder {
   Ladder.new([Rung { threshold: 0, divisor: 10.pow(18), most_places: 18, phrase: `{n}` }])
 }
