@@ -40,6 +40,7 @@ pub table Flaw            | explanation: Str {
   steps_backward          | "its first label would show less than the last label of the rung before"
   places_out_of_range     | "it must have 0 <= fewest places <= precision <= most places <= 18"
   trace_without_number    | `it has a trace wording, but its phrase has no {n}`
+  ambiguous_trace         | "its trace wording reads like its singular, or its phrase with a number"
 }
 
 // Returns what's wrong with this rung by itself, if anything.
@@ -75,9 +76,18 @@ fn Rung.singular_flaw(self) -> Flaw? {
 }
 
 fn Rung.trace_flaw(self) -> Flaw? {
+  require 0 <= @fewest() <= @most() <= max_precision
+
   trace = try @trace
   if trace.count(slot) > 1 { return :repeated_number }
   if not @shows_number() { return :trace_without_number }
+  for precision in @fewest()..@most() + 1 {
+    step = decimal(1, precision)
+    if @reads_as_a_number(fill(trace, "", step), precision)
+        or @reads_as_a_number(fill(trace, "-", step), precision) {
+      return :ambiguous_trace
+    }
+  }
 
   none
 }
@@ -135,6 +145,17 @@ fn Rung.is_ambiguous(self, singular: Str, sign: Str, precision: Int) -> Bool {
   is_number(number) and number != "{sign}{one}" and number != "{sign}1"
 }
 
+// Whether a text could be taken for the phrase with any number in it, or is that of the singular.
+fn Rung.reads_as_a_number(self, text: Str, precision: Int) -> Bool {
+  require 0 <= precision <= max_precision
+
+  if match_slot(@phrase, text) is some(number) and is_number(number) { return true }
+
+  singular = @singular else return false
+  one = decimal(10.pow(precision), precision)
+  text == fill(singular, "", one) or text == fill(singular, "-", one)
+}
+
 // Returns what a text has in place of the phrase's {n}, or none if their other words differ.
 fn match_slot(phrase: Str, text: Str) -> Str? {
   claim result == in_slot(phrase, text)
@@ -185,8 +206,8 @@ pub spec fn Rung.has_usable_places(self) -> Bool {
     and every precision in @fewest()..=@most() { @with_precision(precision).has_clear_wording() }
 }
 
-// Whether this rung has a flaw by itself. For a singular, this leaves out whether what it has in
-// place of {n} reads as a number.
+// Whether this rung has a flaw by itself. For a singular or a trace wording, this leaves out
+// whether what it has in place of {n} reads as a number.
 pub spec fn Rung.has_flaw(self, flaw: Flaw) -> Bool {
   match flaw {
     :divisor_not_positive => @divisor < 1
@@ -202,6 +223,10 @@ pub spec fn Rung.has_flaw(self, flaw: Flaw) -> Bool {
     :ambiguous_singular => @singular is some(singular) and any precision in @fewest()..=@most() {
       @with_precision(precision).differs_only_in_slot(singular, "")
         or @with_precision(precision).differs_only_in_slot(singular, "-")
+    }
+    :ambiguous_trace => @trace is not none and any precision in @fewest()..=@most() {
+      @with_precision(precision).trace_resembles_a_number(false)
+        or @with_precision(precision).trace_resembles_a_number(true)
     }
     :not_from_zero | :out_of_order | :never_used | :steps_backward => false
   }

@@ -61,6 +61,19 @@ spec fn Rung.spells_another_number(self, singular: [u8], sign: [u8]) -> Bool {
   @stand_in(singular, sign) is some(found) and is_numeral(found)
 }
 
+// Whether a trace's text has the phrase's other words, or is the singular's.
+spec fn Rung.trace_resembles_a_number(self, is_negative: Bool) -> Bool {
+  trace = @trace else return false
+  text = filled(trace, sign_text(is_negative), fixed_point_text(1, @precision))
+  in_slot(@phrase, text) is not none or @is_singular_text(text)
+}
+
+spec fn Rung.is_singular_text(self, text: [u8]) -> Bool {
+  singular = @singular else return false
+  one = fixed_point_text(pow10(@precision), @precision)
+  text == filled(singular, "", one) or text == filled(singular, "-", one)
+}
+
 // What a text has in place of the phrase's {n}, if it has the phrase's other words.
 spec fn in_slot(phrase: [u8], text: [u8]) -> [u8]? {
   at = try phrase.find_bytes(`{n}`)

@@ -2,6 +2,8 @@
 import ladder { Column, InvalidRung, Label, Ladder, NothingFits, Rounding, Rung }
 import ./tables { sizes }
 
+const ambiguous = InvalidRung { position: 0, flaw: :ambiguous_trace }
+
 fn texts(column: Column) -> List<Text> { column.labels.map(label => label.text) }
 
 fn range(label: Label) -> (Int, Int) { (label.first, label.last) }
@@ -83,4 +85,47 @@ test "a trace wording can't have two numbers, or go with a phrase that has none"
 
   wordy = Rung { threshold: 0, phrase: "nearby", trace: "very near" }
   expect Ladder.new([wordy]) fails InvalidRung { position: 0, flaw: :trace_without_number }
+}
+
+test "a trace wording can't read like the phrase with a number, least of all zero" {
+  row = Rung { threshold: 0, divisor: 1000, precision: 1, phrase: `{n} km` }
+  trace = each(`{n} km`, `-{n} km`, `+{n} km`, "0.0 km", "0 km", "1 km", "7.5 km")
+  expect Ladder.new([Rung { ..row, trace }]) fails ambiguous
+
+  // For a negative trace, this would be "-2 points", which is also for 2.
+  expect Ladder.new([Rung { ..row, phrase: `-{n} points`, trace: "2 points" }]) fails ambiguous
+}
+
+test "nor can it be the singular, with either sign, at any precision that a column may use" {
+  expect minutes(each("a minute", "-a minute")) fails ambiguous
+
+  row = Rung { threshold: 0, divisor: 100, precision: 1, phrase: `{n} miles`, singular: `{n} mile` }
+  expect Ladder.new([Rung { ..row, trace: `{n} mile` }]).label(1).text == "0.1 mile"
+  expect Ladder.new([Rung { ..row, trace: `{n} mile`, fewest_places: 0 }]) fails ambiguous
+  expect Ladder.new([Rung { ..row, trace: "1.00 mile", most_places: 2 }]) fails ambiguous
+}
+
+test "it may have the phrase's words around anything that's no number" {
+  trace = each("<1 minutes", "~0 minutes", "0+ minutes", "0-1 minutes", "no minutes", "-", "")
+  expect minutes(trace).label(1).text == trace
+}
+
+test "whatever trace wording is accepted, no text has two ranges" {
+  phrase = each(`{n}`, `{n}x`, `x{n}`, `-{n}`, `{n}0`)
+  precision = each(0, 1)
+
+  // Only 1 and -1 are traces here, so each has a range to itself.
+  row = Rung { threshold: 0, divisor: 3 * 10.pow(precision), precision, phrase, singular: `x{n}x` }
+  pieces = ["", `{n}`, "x", "-", "0", "1", "."]
+  for a in pieces {
+    for b in pieces {
+      for c in pieces {
+        ladder = Ladder.new([Rung { ..row, trace: "{a}{b}{c}" }]) catch _ { continue }
+        for tiny in [1, -1] {
+          text = ladder.label(tiny).text
+          for other in -333..=333 { expect other == tiny or ladder.label(other).text != text }
+        }
+      }
+    }
+  }
 }
