@@ -1,11 +1,18 @@
-import ladder { Column, Ladder, NoSharedRung, NothingFits, Rounding, Rung }
+import ladder { Column, Label, Ladder, NoSharedRung, NothingFits, Rounding, Rung }
 import ./model { HugeRow, Offer, Reading, SmallRow }
+
+// In generated tables, only a trace wording has the word "trace".
+fn check_trace(label: Label) {
+  expect label.is_trace == label.text.contains("trace")
+  if label.is_trace { expect label.digits == 0 }
+}
 
 // Checks a quantity's label, and that it's the label at both ends of its range and not beyond them.
 fn check_label(rungs: [Rung], ladder: Ladder, quantity: Int) {
   label = ladder.label(quantity)
   reading = Reading { rung: label.rung, text: label.text }
   expect reading == model.reading(rungs, quantity)
+  check_trace(label)
   expect label.first <= quantity <= label.last
   expect reading == model.reading(rungs, label.first)
   expect reading == model.reading(rungs, label.last)
@@ -52,6 +59,18 @@ test "every pair of rounding modes agrees with the model at a boundary" {
         check_column(rungs, [quantity, 30])
       }
     }
+  }
+}
+
+// Generated tables seldom have a value that spills into a rung and is a trace there.
+test "traces agree with the model on both sides of a boundary" {
+  low = Rung { threshold: 0, divisor: 8, rounding: each(Rounding.all), phrase: `{n} low` }
+  high = Rung { threshold: 8, divisor: 40, rounding: each(Rounding.all), phrase: `{n} high` }
+  rungs = [Rung { ..low, trace: "a trace" }, Rung { ..high, most_places: 1, trace: `trace <{n}` }]
+  check_table(rungs, 50)
+  for quantity in -10..=10 {
+    check_column(rungs, [quantity])
+    check_column(rungs, [0, quantity, 40])
   }
 }
 
@@ -140,6 +159,7 @@ fn check_cells(rungs: [Rung], quantities: [Int], column: Column, offer: Offer) {
 
   for label in column.labels {
     expect label.rung == offer.rung
+    check_trace(label)
     for edge in [label.first, label.last] {
       expect model.column_text(rungs, offer, edge) == label.text
     }

@@ -41,12 +41,18 @@ pub fn reading(rungs: [Rung], quantity: Int) -> Reading {
   Reading { rung: at, text: wording(rungs[at], sign, magnitude) }
 }
 
+fn is_trace(rung: Rung, magnitude: i128) -> Bool {
+  rung.trace is not none and magnitude != 0 and rounded(rung, magnitude) == 0
+}
+
 pub fn wording(rung: Rung, sign: Str, magnitude: i128) -> Text {
-  digits = rounded(rung, magnitude)
+  digits = if is_trace(rung, magnitude) { 1 } else { rounded(rung, magnitude) }
   var number = "{digits}".pad_start(rung.precision + 1, '0')
   if rung.precision > 0 { number.insert(number.size - rung.precision, ".") }
 
-  phrase = if digits == 10.pow(rung.precision) {
+  phrase = if rung.trace is some(trace) and is_trace(rung, magnitude) {
+    trace
+  } else if digits == 10.pow(rung.precision) {
     rung.singular else rung.phrase
   } else {
     rung.phrase
@@ -115,14 +121,15 @@ pub fn column_text(rungs: [Rung], offer: Offer, quantity: Int) -> Text? {
 
   is_as_alone = own == offer.rung and offer.precision == rungs[own].precision
   magnitude = if is_as_alone { climbed } else { i128(quantity).abs() }
-  wording(rung, if quantity < 0 and rounded(rung, magnitude) > 0 { "-" } else { "" }, magnitude)
+  looks_like_zero = wording(rung, "", magnitude) == wording(rung, "", 0)
+  wording(rung, if quantity < 0 and not looks_like_zero { "-" } else { "" }, magnitude)
 }
 
 // Whether no cell has more digits than the limit. The phrases in generated tables have no digits
-// of their own, so those in a text are its number's, once the singular is taken away.
+// of their own, so those in a text are its number's, once the other wordings are taken away.
 fn fits(rungs: [Rung], offer: Offer, quantities: [Int], limit: Int?) -> Bool {
   most = limit else return true
-  plain = rungs.map(rung => Rung { ..rung, singular: none })
+  plain = rungs.map(rung => Rung { ..rung, singular: none, trace: none })
   texts = quantities.filter_map(quantity => column_text(plain, offer, quantity))
   texts.all(text => text.bytes.count(byte => byte.is_digit()) <= most)
 }
@@ -170,6 +177,7 @@ pub fn column_offer(rungs: [Rung], quantities: [Int], limit: Int?) -> Offer? {
 // The rest makes tables from generated values.
 
 pub type Wording = plain | with_singular | no_number
+pub type Trace = absent | with_step | in_words
 pub type Small = Int where 1 <= it <= 40
 pub type FewPlaces = Int where 0 <= it <= 2
 pub type Positive = Int where it >= 1
@@ -184,6 +192,7 @@ pub data SmallRow {
   more: FewPlaces?,
   rounding: Rounding,
   wording: Wording,
+  trace: Trace,
 }
 
 pub data HugeRow {
@@ -194,6 +203,7 @@ pub data HugeRow {
   more: Places?,
   rounding: Rounding,
   wording: Wording,
+  trace: Trace,
 }
 
 pub fn small_table(first: SmallRow, rest: [SmallRow]) -> List<Rung> {
@@ -206,6 +216,7 @@ pub fn small_table(first: SmallRow, rest: [SmallRow]) -> List<Rung> {
     more: row.more.map(places => places),
     rounding: row.rounding,
     wording: row.wording,
+    trace: row.trace,
   }))
 }
 
@@ -222,6 +233,11 @@ pub fn huge_table(rows: [HugeRow]) -> List<Rung> {
       rounding: row.rounding,
       phrase: if row.wording is :no_number { "some units" } else { `about {n} units` },
       singular: if row.wording is :with_singular { "one unit" } else { none },
+      trace: match row.trace {
+        :with_step if row.wording is not :no_number => `a trace, under {n} units`
+        :in_words if row.wording is not :no_number => "a trace"
+        else => none
+      },
     })
 
     threshold = threshold.checked_add(row.width) else break
