@@ -11,7 +11,9 @@ import ./column
 import ./grid {
   Magnitude, max_magnitude, round_keeps_order, spills_from_spill_point, ticks_per_whole,
 }
-import ./rung { grid_rounds_as_specified, larger_has_no_fewer_digits, wordings_differ }
+import ./rung {
+  grid_rounds_as_specified, larger_has_no_fewer_digits, trace_differs, wordings_differ,
+}
 import ./span { Span, magnitude_of }
 
 pub type Rounding = grid.Rounding
@@ -44,6 +46,7 @@ pub fn Ladder.new(rungs: [Rung]) -> Ladder fails InvalidRung {
       not row.has_flaw(:repeated_number)
         and not row.has_flaw(:precision_out_of_range)
         and not row.has_flaw(:places_out_of_range)
+        and not row.has_flaw(:trace_without_number)
     }
   }
 
@@ -123,7 +126,9 @@ fn Ladder.position_of(self, magnitude: Magnitude) -> Size {
 fn check_rungs(rungs: [Rung]) fails InvalidRung {
   claim if succeeds {
     is_checked(rungs) and every row in rungs {
-      row.has_usable_places() and not row.has_flaw(:repeated_number)
+      row.has_usable_places()
+        and not row.has_flaw(:repeated_number)
+        and not row.has_flaw(:trace_without_number)
     }
   }
 

@@ -12,7 +12,8 @@ pub proof fn number_is_the_rounded_quantity(ladder: Ladder, quantity: Int) {
     digits == row.rounded(max(absolute(quantity), row.threshold))
   }
 
-  claim label.is_negative == (quantity < 0 and (label.rung > 0 or (label.digits else 0) > 0))
+  claim label.is_negative
+    == (quantity < 0 and (label.rung > 0 or (label.digits else 0) > 0 or label.is_trace))
 
   grid_rounds_as_specified(row, max(magnitude_of(quantity), row.threshold))
 }
@@ -22,6 +23,24 @@ pub proof fn text_shows_the_number(ladder: Ladder, quantity: Int) {
   spec label = ladder.label(quantity)
 
   claim is_worded_by(label, ladder.rungs()[label.rung])
+}
+
+// A label is a trace just if its rung has a trace wording, and its number is zero though its
+// quantity isn't.
+pub proof fn trace_replaces_a_false_zero(ladder: Ladder, quantity: Int) {
+  spec label = ladder.label(quantity)
+
+  claim label.is_trace == is_false_zero(label, ladder.rungs()[label.rung], quantity)
+}
+
+// On a rung with a trace wording, 0 is the one quantity whose text is the phrase with a zero in it.
+pub proof fn only_zero_reads_as_zero(ladder: Ladder, quantity: Int) {
+  spec label = ladder.label(quantity)
+  spec row = ladder.rungs()[label.rung]
+
+  claim if row.trace is not none { row.reads_as_zero(label.text) == (quantity == 0) }
+
+  zero_text_is_for_zero(ladder.spans[label.rung], quantity, label)
 }
 
 // A quantity is on a rung if it gets to that rung's threshold, and doesn't get to the next.
@@ -79,12 +98,14 @@ pub proof fn larger_never_shows_as_smaller(ladder: Ladder, smaller: Int, larger:
       <= signed(high, rungs[high.rung].amount(high_digits))
   }
 
+  claim if low.rung == high.rung { standing(low) <= standing(high) }
+
   amounts_rise(ladder, magnitude_of(smaller), magnitude_of(larger))
   amounts_rise(ladder, magnitude_of(larger), magnitude_of(smaller))
 }
 
-// A range holds the quantities with the same rung, sign and digits, and these are the ones with the
-// same rung and text.
+// A range holds the quantities with the same rung, sign, digits and `is_trace`, and these are the
+// ones with the same rung and text.
 pub proof fn range_is_exact(ladder: Ladder, quantity: Int, other: Int) {
   spec label = ladder.label(quantity)
   spec others = ladder.label(other)
@@ -153,7 +174,7 @@ pub proof fn column_takes_an_offer(ladder: Ladder, quantities: [Int], limit: Int
   }
 }
 
-// No cell's number, as it's written in the text, has more digits than the limit.
+// No cell's number, written out, has more digits than the limit. A trace's number is zero.
 pub proof fn no_cell_exceeds_the_limit(ladder: Ladder, quantities: [Int], limit: Int, at: Size) {
   require at < quantities.size and (ladder.column_within(quantities, limit) succeeds)
 
@@ -197,7 +218,8 @@ pub proof fn empty_column_has_the_first_rung(ladder: Ladder, quantities: [Int], 
 }
 
 // A column has one rung and one precision, and each text in it shows their number for its quantity,
-// and never "-0". A phrase with no number only appears where the quantity would get it anyway.
+// or a trace in place of a false zero, and never "-0". A phrase with no number only appears where
+// the quantity would get it anyway.
 pub proof fn column_uses_one_rung(ladder: Ladder, quantities: [Int], limit: Int?, at: Size) {
   require at < quantities.size and (column_of(ladder, quantities, limit) succeeds)
 
@@ -207,11 +229,12 @@ pub proof fn column_uses_one_rung(ladder: Ladder, quantities: [Int], limit: Int?
 
   claim laid_out.labels.size == quantities.size and label.rung == laid_out.rung
   claim allows(row, laid_out.precision)
+  claim label.is_trace == is_false_zero(label, row, quantities[at])
   claim is_worded_by(label, row.with_precision(laid_out.precision))
   claim if label.digits is some(digits) {
     signed(label, digits)
         == signed_digits(ladder, laid_out.rung, laid_out.precision, quantities[at])
-      and not (label.is_negative and digits == 0)
+      and if digits == 0 { label.is_negative == (label.is_trace and quantities[at] < 0) }
   } else {
     label.is_same_as(ladder.label(quantities[at]))
   }
@@ -226,6 +249,24 @@ pub proof fn column_uses_one_rung(ladder: Ladder, quantities: [Int], limit: Int?
   }
 }
 
+pub proof fn only_zero_reads_as_zero_in_a_column(
+  ladder: Ladder,
+  quantities: [Int],
+  limit: Int?,
+  at: Size,
+) {
+  require at < quantities.size and (column_of(ladder, quantities, limit) succeeds)
+
+  spec laid_out = column_of(ladder, quantities, limit)
+  spec row = ladder.rungs()[laid_out.rung].with_precision(laid_out.precision)
+
+  claim if row.trace is not none {
+    row.reads_as_zero(laid_out.labels[at].text) == (quantities[at] == 0)
+  }
+
+  zero_text_is_for_zero(span_of(ladder, laid_out), quantities[at], laid_out.labels[at])
+}
+
 // At its own precision, a rung shows the same number for a quantity by itself and in a column.
 pub proof fn column_agrees_with_label(ladder: Ladder, quantities: [Int], limit: Int?, at: Size) {
   require at < quantities.size and (column_of(ladder, quantities, limit) succeeds)
@@ -235,7 +276,7 @@ pub proof fn column_agrees_with_label(ladder: Ladder, quantities: [Int], limit: 
   spec alone = ladder.label(quantities[at])
 
   claim if cell.rung == alone.rung and laid_out.precision == ladder.rungs()[cell.rung].precision {
-    cell.digits == alone.digits
+    cell.digits == alone.digits and cell.is_trace == alone.is_trace
   }
 }
 
@@ -249,6 +290,7 @@ pub proof fn column_keeps_order(ladder: Ladder, quantities: [Int], limit: Int?, 
 
   // A phrase with no number counts as 1, so that its signs are compared.
   claim signed(low, low.digits else 1) <= signed(high, high.digits else 1)
+  claim standing(low) <= standing(high)
 
   whole = span_of(ladder, laid_out)
   prove whole.gives(quantities[i], low) and whole.gives(quantities[j], high)
@@ -258,8 +300,8 @@ pub proof fn column_keeps_order(ladder: Ladder, quantities: [Int], limit: Int?, 
 }
 
 // In a column, a range holds the quantities that the column's rung and precision give the same
-// number, whether or not they're in the column. A phrase with no number has the range that it would
-// have by itself.
+// number or trace, whether or not they're in the column. A phrase with no number has the range that
+// it would have by itself.
 pub proof fn column_range_is_exact(
   ladder: Ladder,
   quantities: [Int],
@@ -275,8 +317,7 @@ pub proof fn column_range_is_exact(
 
   claim (label.first <= other <= label.last)
     == if row.phrase.contains(`{n}`) {
-      signed_digits(ladder, laid_out.rung, laid_out.precision, other)
-        == signed_digits(ladder, laid_out.rung, laid_out.precision, quantities[at])
+      read_alike(ladder, laid_out.rung, laid_out.precision, quantities[at], other)
     } else {
       ladder.label(other).is_same_as(label)
     }
@@ -340,7 +381,7 @@ pub proof fn column_uses_the_best_rung(
   )
 }
 
-// If an offer with a number gives different quantities different numbers, the column is distinct.
+// If an offer with a number has no two different quantities read alike, the column is distinct.
 pub proof fn column_is_distinct_where_possible(
   ladder: Ladder,
   quantities: [Int],
@@ -351,9 +392,7 @@ pub proof fn column_is_distinct_where_possible(
   require at < ladder.rungs().size and ladder.rungs()[at].phrase.contains(`{n}`)
   require is_offered(ladder, at, precision, quantities, limit)
   require every a in quantities {
-    every b in quantities {
-      a == b or signed_digits(ladder, at, precision, a) != signed_digits(ladder, at, precision, b)
-    }
+    every b in quantities { a == b or not read_alike(ladder, at, precision, a, b) }
   }
 
   claim column_of(ladder, quantities, limit).is_distinct
@@ -578,6 +617,28 @@ spec fn signed_digits(ladder: Ladder, at: Int, precision: Int, quantity: Int) ->
   if quantity < 0 { -digits } else { digits }
 }
 
+// Whether two quantities have the same number in a column. A trace wording splits zero in three,
+// by the quantity's sign.
+spec fn read_alike(ladder: Ladder, at: Int, precision: Int, a: Int, b: Int) -> Bool {
+  require 0 <= at < ladder.spans.size and 0 <= precision <= 18
+
+  digits = signed_digits(ladder, at, precision, a)
+  digits == signed_digits(ladder, at, precision, b)
+    and if digits == 0 and ladder.spans[at].rung.trace is not none {
+      (a < 0) == (b < 0) and (a > 0) == (b > 0)
+    }
+}
+
+// Whether a label's number is zero for a quantity that isn't, on a rung that has words for that.
+spec fn is_false_zero(label: Label, row: Rung, quantity: Int) -> Bool {
+  row.trace is not none and quantity != 0 and label.digits == 0
+}
+
+// Orders the labels of one rung and precision. A trace comes between zero and the smallest step.
+spec fn standing(label: Label) -> Int {
+  signed(label, if label.is_trace { 1 } else { 2 * (label.digits else 1) })
+}
+
 spec fn absolute(quantity: Int) -> Int { max(quantity, -quantity) }
 
 spec fn signed(label: Label, value: Int) -> Int {
@@ -616,7 +677,7 @@ proof fn alike_share_digits(ladder: Ladder, at: Size, precision: Int, a: Int, b:
   require at < ladder.spans.size and ladder.spans[at].shows_number and 0 <= precision <= 18
   require absolute(a) <= max_magnitude and absolute(b) <= max_magnitude
   claim column.stretched(ladder.spans[at], precision).is_alike(a, b)
-    == (signed_digits(ladder, at, precision, a) == signed_digits(ladder, at, precision, b))
+    == read_alike(ladder, at, precision, a, b)
 
   whole = column.stretched(ladder.spans[at], precision)
   grid_rounds_as_specified(whole.rung, whole.counted(absolute(a)))  // The grid gives a's digits,
@@ -735,6 +796,25 @@ proof fn text_tells_apart(own: Span, a: Int, a_label: Label, b: Int, b_label: La
     b_label.is_negative,
     own.mark(absolute(b)),
   )
+
+  if a_label.is_trace {
+    trace_differs(own.rung, a_label.is_negative, b_label.is_negative, own.mark(absolute(b)))
+  } else if b_label.is_trace {
+    trace_differs(own.rung, b_label.is_negative, a_label.is_negative, own.mark(absolute(a)))
+  }
+}
+
+proof fn zero_text_is_for_zero(own: Span, quantity: Int, label: Label) {
+  require own.is_valid() and own.rung.has_clear_wording() and own.gives(quantity, label)
+  claim if own.rung.trace is not none { own.rung.reads_as_zero(label.text) == (quantity == 0) }
+
+  if label.is_trace {
+    trace_differs(own.rung, label.is_negative, false, 0)
+    trace_differs(own.rung, label.is_negative, true, 0)
+  } else {
+    wordings_differ(own.rung, label.is_negative, own.mark(absolute(quantity)), false, 0)
+    wordings_differ(own.rung, label.is_negative, own.mark(absolute(quantity)), true, 0)
+  }
 }
 
 proof fn keeps_rising(spans: [Span], next: Span) {

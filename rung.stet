@@ -46,7 +46,10 @@ pub table Flaw            | explanation: Str {
 // Returns what's wrong with this rung by itself, if anything.
 internal fn Rung.flaw(self) -> Flaw? {
   claim if result is none { @has_valid_numbers() and @has_usable_places() }
-  claim if result is none { not @has_flaw(:repeated_number) }
+  claim if result is none {
+    not @has_flaw(:repeated_number) and not @has_flaw(:trace_without_number)
+  }
+
   claim if result is some(flaw) { @has_flaw(flaw) }
 
   if @divisor < 1 { return :divisor_not_positive }
@@ -148,6 +151,10 @@ fn Rung.is_ambiguous(self, singular: Str, sign: Str, precision: Int) -> Bool {
 // Whether a text could be taken for the phrase with any number in it, or is that of the singular.
 fn Rung.reads_as_a_number(self, text: Str, precision: Int) -> Bool {
   require 0 <= precision <= max_precision
+  claim if @with_precision(precision).could_be_a_number(text) { result }
+  claim if result {
+    in_slot(@phrase, text) is not none or @with_precision(precision).is_singular_text(text)
+  }
 
   if match_slot(@phrase, text) is some(number) and is_number(number) { return true }
 

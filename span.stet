@@ -125,17 +125,25 @@ pub spec fn Span.is_valid(self) -> Bool {
   @rung.has_valid_numbers()
     and @grid == @rung.grid()
     and @shows_number == @rung.shows_number()
+    and (@shows_number or @rung.trace is none)
     and @first <= @spill_point <= @threshold <= @last
     and (@spill_point > 0 or @threshold == 0)
 }
 
 pub spec fn Span.holds(self, quantity: Int) -> Bool { @first <= max(quantity, -quantity) <= @last }
 
+pub spec fn Span.shows_trace(self, quantity: Int) -> Bool {
+  require @holds(quantity)
+
+  @rung.trace is not none and quantity != 0 and @mark(max(quantity, -quantity)) == 0
+}
+
 // A negative quantity has a minus sign, unless its label is that of 0.
 pub spec fn Span.shows_minus(self, quantity: Int) -> Bool {
   require @holds(quantity)
 
-  quantity < 0 and (@first > 0 or (@shows_number and @mark(-quantity) > 0))
+  quantity < 0
+    and (@first > 0 or (@shows_number and @mark(-quantity) > 0) or @shows_trace(quantity))
 }
 
 pub spec fn Span.digits(self, quantity: Int) -> Int? {
@@ -144,12 +152,13 @@ pub spec fn Span.digits(self, quantity: Int) -> Int? {
   if @shows_number { @mark(max(quantity, -quantity)) } else { none }
 }
 
-// Whether this span gives two quantities the same sign and digits.
+// Whether this span gives two quantities the same sign and digits, and both or neither a trace.
 pub spec fn Span.is_alike(self, quantity: Int, other: Int) -> Bool {
   @holds(quantity)
     and @holds(other)
     and @shows_minus(quantity) == @shows_minus(other)
     and @digits(quantity) == @digits(other)
+    and @shows_trace(quantity) == @shows_trace(other)
 }
 
 // Whether a label is the right one for a quantity. Claims about a column use this and not `label`,
@@ -161,6 +170,7 @@ pub spec fn Span.gives(self, quantity: Int, label: Label) -> Bool {
     and label.rung == @position
     and label.is_negative == @shows_minus(quantity)
     and label.digits == @digits(quantity)
+    and label.is_trace == @shows_trace(quantity)
     and label.text
       == @rung.wording(label.is_negative, @mark(max(quantity, -quantity)), label.is_trace)
     and every other: Int {
@@ -168,9 +178,12 @@ pub spec fn Span.gives(self, quantity: Int, label: Label) -> Bool {
     }
 }
 
-// Whether two labels have the same rung, sign and number, from which their text is made.
+// Whether two labels have the same parts, from which their text is made.
 pub spec fn Label.is_same_as(self, other: Label) -> Bool {
-  @rung == other.rung and @is_negative == other.is_negative and @digits == other.digits
+  @rung == other.rung
+    and @is_negative == other.is_negative
+    and @digits == other.digits
+    and @is_trace == other.is_trace
 }
 
 pub proof fn alike_in_between(own: Span, low: Int, middle: Int, high: Int) {

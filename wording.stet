@@ -18,6 +18,12 @@ pub spec fn Rung.wording(self, is_negative: Bool, digits: Int, is_trace: Bool) -
   }
 }
 
+// Whether a text is the phrase with a zero in it, of either sign.
+pub spec fn Rung.reads_as_zero(self, text: [u8]) -> Bool {
+  zero = fixed_point_text(0, @precision)
+  text == filled(@phrase, "", zero) or text == filled(@phrase, "-", zero)
+}
+
 // How many digits are in the text of a number, at this rung's precision.
 pub spec fn Rung.digit_count(self, digits: Int) -> Int {
   fixed_point_text(digits, @precision).count(byte => '0' <= byte <= '9')
@@ -33,8 +39,10 @@ spec fn filled(phrase: [u8], sign: [u8], number: [u8]) -> [u8] {
   phrase[..at] + sign + number + phrase[at + 3..]
 }
 
+pub spec fn Rung.has_clear_wording(self) -> Bool { @has_clear_singular() and @has_clear_trace() }
+
 // Whether the singular, if there is one, stands for a number and is never the text of another.
-pub spec fn Rung.has_clear_wording(self) -> Bool {
+spec fn Rung.has_clear_singular(self) -> Bool {
   opaque
 
   claim if result { @singular is none or @phrase.contains(`{n}`) }
@@ -59,6 +67,23 @@ spec fn Rung.differs_only_in_slot(self, singular: [u8], sign: [u8]) -> Bool {
 
 spec fn Rung.spells_another_number(self, singular: [u8], sign: [u8]) -> Bool {
   @stand_in(singular, sign) is some(found) and is_numeral(found)
+}
+
+// Whether the trace wording, if there is one, stands for a number and is never the text of one.
+spec fn Rung.has_clear_trace(self) -> Bool {
+  opaque
+
+  claim if result { @trace is none or @phrase.contains(`{n}`) }
+
+  trace = @trace else return true
+  step = fixed_point_text(1, @precision)
+  @phrase.contains(`{n}`)
+    and not @could_be_a_number(filled(trace, "", step))
+    and not @could_be_a_number(filled(trace, "-", step))
+}
+
+spec fn Rung.could_be_a_number(self, text: [u8]) -> Bool {
+  (in_slot(@phrase, text) is some(found) and is_numeral(found)) or @is_singular_text(text)
 }
 
 // Whether a trace's text has the phrase's other words, or is the singular's.
@@ -106,6 +131,19 @@ pub proof fn wordings_differ(rung: Rung, a_negative: Bool, a: Int, b_negative: B
   } else if rung.singular is not none and a != one and b == one {
     singular_differs(rung, b_negative, a_negative, a)
   }
+}
+
+// A trace's text is never that of a number, or of the trace with the other sign.
+pub proof fn trace_differs(rung: Rung, sign: Bool, is_negative: Bool, digits: Int) {
+  require rung.has_valid_numbers() and rung.has_clear_wording() and rung.trace is not none
+  require digits >= 0
+  claim rung.wording(sign, 0, true) != rung.wording(is_negative, digits, false)
+  claim rung.wording(sign, 0, true) != rung.wording(not sign, 0, true)
+
+  prove pow10(rung.precision) == 10.power(rung.precision)
+
+  slot_reads_back(rung.phrase, sign_text(is_negative), fixed_point_text(digits, rung.precision))
+  number_is_numeral(is_negative, digits, rung.precision)
 }
 
 spec fn number_text(is_negative: Bool, digits: Int, precision: Int) -> [u8] {
