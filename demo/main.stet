@@ -46,7 +46,7 @@ fn show_columns() {
   sizes = Ladder.new([
     Rung { threshold: 0, phrase: `{n} B` },
     Rung { ..unit, threshold: 1 << 10, divisor: 1 << 10, phrase: `{n} KiB` },
-    Rung { ..unit, threshold: 1 << 20, divisor: 1 << 20, phrase: `{n} MiB` },
+    Rung { ..unit, threshold: 1 << 20, divisor: 1 << 20, phrase: `{n} MiB`, trace: `<{n} MiB` },
   ])
 
   Console.print("Columns of file sizes")
@@ -65,6 +65,10 @@ fn show_columns() {
 
     Console.print("  {limit} digits: {cells(column)}")
   }
+
+  listing = [0, 4000, 32_100_000]
+  Console.print("An empty file and a small one")
+  Console.print("  {listing} is {cells(sizes.column_within(listing, 4))}")
 }
 
 fn cells(column: Column) -> Text { column.labels.map(label => label.text).join(", ") }

@@ -1,6 +1,6 @@
 import system { FakeLog, FakeStdout }
 
-test "the demo shows a spill, a redraw, and columns with places and limits" {
+test "the demo shows a spill, a redraw, and columns with places, limits and a trace" {
   var stdout = FakeStdout.new()
   code = with Console = edit stdout, Log = FakeLog.new() { main() }
   expect code == 0
@@ -13,4 +13,5 @@ test "the demo shows a spill, a redraw, and columns with places and limits" {
   expect lines.has("5 digits: 6.96 MiB, 117.68 MiB, 117.70 MiB")
   expect lines.has("3 digits: 7 MiB, 118 MiB, 118 MiB")
   expect lines.has("2 digits: nothing fits in fewer than 3")
+  expect lines.has("[0, 4000, 32100000] is 0.0 MiB, <0.1 MiB, 30.6 MiB")
 }
