@@ -50,6 +50,16 @@ fn check_places() {
   fail Wrong { what: "a limit of 0" }
 }
 
+// At every precision, all of these but 0 and the last are traces, so each offer is tried in full.
+fn check_traces() {
+  row = Rung { threshold: 0, divisor: 10.pow(18), most_places: 9, phrase: `{n}`, trace: `<{n}` }
+  small = List.filled_by(1_000_000, i => i * 7919 % 1_000_000 - 500_000)
+  column = Ladder.new([row]).column_within(small + [Int.min_value()], 10)
+  if column.labels.count(label => label.is_trace) != 999_999 or column.labels[0].text != "<-1" {
+    fail Wrong { what: "the column of traces" }
+  }
+}
+
 fn main() {
   // On each side of zero, six rungs show 1 to 999, and the last shows 1 to 9.
   if count_labels(powers()) != 1 + 2 * (6 * 999 + 9) { fail Wrong { what: "the count of labels" } }
@@ -63,4 +73,5 @@ fn main() {
   if column.rung != 2 or not column.is_distinct { fail Wrong { what: "the column's rung" } }
 
   check_places()
+  check_traces()
 }
