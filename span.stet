@@ -63,9 +63,9 @@ pub fn Span.label(self, quantity: Int) -> Label {
   claim @gives(quantity, result)
 
   mark = @mark(magnitude_of(quantity))
-  (first, last) = @range(quantity)
+  (first, last) = @range_at(quantity, mark)
   is_negative = last < 0
-  is_trace = quantity != 0 and @has_traces_at(mark)
+  is_trace = @has_traces_at(mark) and quantity != 0
   Label {
     text: @rung.text(is_negative, mark, is_trace),
     rung: @position,
@@ -80,6 +80,14 @@ pub fn Span.label(self, quantity: Int) -> Label {
 // Returns the least and the greatest quantity that have the same label as this one.
 pub fn Span.range(self, quantity: Int) -> (Int, Int) {
   proved require @is_valid() and @holds(quantity)
+
+  @range_at(quantity, if @shows_number { @mark(magnitude_of(quantity)) } else { 0 })
+}
+
+// Does as `range` does, without rounding the quantity again. A phrase with no number needs no mark.
+fn Span.range_at(self, quantity: Int, mark: i128) -> (Int, Int) {
+  proved require @is_valid() and @holds(quantity)
+  proved require if @shows_number { mark == @mark(magnitude_of(quantity)) }
   claim result.0 <= quantity <= result.1 and (result.1 < 0) == @shows_minus(quantity)
   claim every other: Int {
     (result.0 <= other <= result.1) == @is_alike(quantity, other)
@@ -88,7 +96,7 @@ pub fn Span.range(self, quantity: Int) -> (Int, Int) {
     round_reaches(@grid, @counted(magnitude_of(other)), @mark(magnitude_of(quantity)) + 1)
   }
 
-  (least, greatest) = @magnitudes_like(magnitude_of(quantity))
+  (least, greatest) = @magnitudes_like(magnitude_of(quantity), mark)
   if quantity < 0 and least > 0 { return (Int(-greatest), Int(-least)) }
 
   // The label of 0 reaches both ways, so it's never "-0". The greatest magnitude is only an
@@ -97,13 +105,13 @@ pub fn Span.range(self, quantity: Int) -> (Int, Int) {
 }
 
 // Returns the least and the greatest magnitude that have the same label as this one.
-fn Span.magnitudes_like(self, magnitude: Magnitude) -> (i128, i128) {
+fn Span.magnitudes_like(self, magnitude: Magnitude, mark: i128) -> (i128, i128) {
   proved require @is_valid() and @first <= magnitude <= @last
+  proved require if @shows_number { mark == @mark(magnitude) }
   claim @first <= result.0 <= magnitude <= result.1 <= @last
 
   if not @shows_number { return (@first, @last) }
 
-  mark = @mark(magnitude)
   least = @first_counted_as(@grid.first_reaching(mark))
   beyond = @first_counted_as(@grid.first_reaching(mark + 1))
   if @has_traces_at(mark) {
@@ -114,7 +122,7 @@ fn Span.magnitudes_like(self, magnitude: Magnitude) -> (i128, i128) {
 }
 
 // Whether the magnitudes at a mark are traces, apart from 0 itself.
-fn Span.has_traces_at(self, mark: i128) -> Bool { mark == 0 and @rung.trace is not none }
+fn Span.has_traces_at(self, mark: i128) -> Bool { @rung.trace is not none and mark == 0 }
 
 // Returns the least whole number that counts as `target` or more.
 fn Span.first_counted_as(self, target: i128) -> i128 {
