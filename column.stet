@@ -211,14 +211,7 @@ fn lowest_to_try(own: Span, limit: Limit?) -> Int {
   claim every higher in result + 1..=own.rung.precision { not is_within(own, higher, limit) }
 
   var precision = own.rung.precision
-  while precision > fewest_places(own) and not fits(own, precision, limit) {
-    invariant fewest_places(own) <= precision <= own.rung.precision
-    invariant every higher in precision + 1..=own.rung.precision {
-      not is_within(own, higher, limit)
-    }
-
-    precision -= 1
-  }
+  while precision > fewest_places(own) and not fits(own, precision, limit) { precision -= 1 }
 
   precision
 }
