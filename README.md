@@ -29,7 +29,7 @@ fn main() {
 }
 ```
 
-demo/main.stet also shows relative times and file sizes.
+demo/main.stet also shows relative times, and file sizes where a small one reads "<0.1 MiB" and not "0.0 MiB".
 
 ## A rung
 | Field | Default | Meaning |
@@ -42,20 +42,23 @@ demo/main.stet also shows relative times and file sizes.
 | `rounding` | `:half_up` | Or `:down` (toward zero), `:up` (away from it), `:half_down` or `:half_even`. |
 | `phrase` | | The wording, with `{n}` for the number. Write it in backticks, so that Stet leaves the braces alone. With no `{n}`, the whole rung has one label. |
 | `singular` | none | The wording when the number is exactly one, such as "an hour ago". |
+| `trace` | none | The wording when the quantity isn't 0 but its number would be zero, such as `<{n} MB` or "a trace". Its `{n}` is the smallest step at the precision in use: 1, 0.1, 0.01 and so on. |
 
 ## The calls
 - **`Ladder.new(rungs)`** checks the table. It fails with an `InvalidRung`, which says which rung and why, if a rung is malformed or could never be used, or if a larger quantity would look smaller, as when "99 days" is followed by "3 months".
   - Unless 0 ≤ `fewest_places` ≤ `precision` ≤ `most_places` ≤ 18, the flaw is `places_out_of_range`, or `precision_out_of_range` if the precision itself isn't from 0 to 18. A singular has to be clear at every precision in that range, so "1 km" will do where "1.0 km" won't. Otherwise the places have no effect on single labels, or on a phrase with no number.
+  - A trace wording is refused if it has `{n}` twice (`repeated_number`), if the phrase has no number (`trace_without_number`), or if at any of those precisions it reads like the singular or like the phrase with a number, as "0 MB" does for "{n} MB" (`ambiguous_trace`).
   - A phrase with no number counts as the amount that its rung would have shown. So for "just now" to last until "1 minute" at 90 seconds, give both rungs `divisor: 60, rounding: :down`.
 - **`ladder.label(quantity)`** returns a `Label` for any Int. A negative quantity is labeled as its magnitude, with a minus sign unless that's the label of 0.
-  - `text` is what to show. To word it yourself, as for another locale, use `rung`, `is_negative` and `digits` (12 for 1.2).
+  - `text` is what to show. To word it yourself, as for another locale, use `rung`, `is_negative`, `digits` (12 for 1.2) and `is_trace`.
+  - A trace has the digits 0. It doesn't share its label with 0, so a negative one has a minus sign, as in "<-0.1 MB".
   - `first` and `last` are the ends of the range that shares the label, both included. `next_change()` and `previous_change()` are the quantities just outside it, or none at the ends of Int.
 - **`ladder.column(quantities)`** returns a `Column`, with its `rung` and `precision`, its `labels` in your order, and `is_distinct`, which says whether different quantities all got different labels. Each label's text, digits and range are for that rung and precision.
   - Each rung offers every precision from its own up to its most, and the column takes the offer that gives the most different labels. Among equals, that's the largest magnitude's own rung, or else the nearest below, or else the nearest above, and on it the fewest places.
   - At the rung's own precision, a quantity that belongs on that rung gets the number that it has by itself, even if it spilled into it. Everything else is simply rounded, so nothing spills out of the rung.
   - A phrase with no number is only used if every quantity belongs on that rung. So on a ladder with no numbers at all, it can fail with `NoSharedRung`.
   - It sorts the quantities, and at worst then goes through them once for each offer.
-- **`ladder.column_within(quantities, limit)`** does the same, with no more than `limit` digits in any cell. "-0.25M" has three, a singular counts as its number, and a phrase with no number has none.
+- **`ladder.column_within(quantities, limit)`** does the same, with no more than `limit` digits in any cell. "-0.25M" has three, a singular counts as its number, a trace as the zero that it replaces, and a phrase with no number has none.
   - A rung only offers the precisions that fit. If its own doesn't, it also offers the greatest lower one that does, down to its fewest.
   - It fails with `NoSharedRung` wherever `column` would. Otherwise, if there's no offer, it fails with `NothingFits`, whose `least_limit` is the least that would have worked.
   - Any Int is a valid limit, and an empty column never fails. The limit doesn't narrow a label's range.
@@ -67,28 +70,29 @@ These hold for every accepted table and every Int (rules.stet).
 - It's on a rung that its quantity reaches or rounds up to, and the quantity neither reaches nor rounds up to the next. So the number shown is always under the next threshold.
 - That number is the quantity, divided and rounded as its rung says. A quantity that spilled over is shown as the threshold.
 - Its text is the rung's phrase, or its singular for exactly one, with the sign and that number, to the rung's precision, in place of `{n}`. With no `{n}`, it's the phrase after any minus sign.
-- A larger quantity never gets a label with a rung further toward the negative end, or, if both labels have numbers, with a smaller amount.
-- Its range holds exactly the quantities with the same rung and text, which are also those with the same rung, sign and digits. So an accepted singular is never the text of another number on its rung.
+- It's a trace just if its rung has a trace wording, and its number is zero though its quantity isn't. Its text is then that wording, with the sign and the smallest step. So on such a rung, only 0 has the text of the phrase with a zero at that precision, and on any other rung nothing is a trace.
+- A larger quantity never gets a label with a rung further toward the negative end, or, if both labels have numbers, with a smaller amount. A trace's amount is zero, and on one rung it comes between 0 and the smallest step.
+- Its range holds exactly the quantities with the same rung and text, which are also those with the same rung, sign, digits and `is_trace`. So an accepted singular or trace wording is never the text of another label on its rung.
 - `next_change()` and `previous_change()` are the quantities just outside that range, and none only at the ends of Int.
 
 **A column, with a limit or without**
 - It fails with `NoSharedRung` just if no rung has a number and the quantities don't all belong on one rung. Otherwise it fails just if no rung and precision fit the limit. An empty one never fails, and has the first rung at its own precision.
-- No cell's number has more digits than the limit. If nothing fits, the `least_limit` works, as does any larger limit, and no smaller one does.
-- It uses one rung and one precision, which are on offer. At the rung's own precision, a quantity that belongs on that rung shows the number that it has by itself. Any other number is the quantity, divided and rounded to the column's precision as that rung says. Each text is made from that number as above, and a larger quantity never shows a smaller one. A phrase with no number is only given to quantities that would get it anyway.
+- No cell's number has more digits than the limit, where a trace's number is zero. If nothing fits, the `least_limit` works, as does any larger limit, and no smaller one does.
+- It uses one rung and one precision, which are on offer. At the rung's own precision, a quantity that belongs on that rung shows the number that it has by itself. Any other number is the quantity, divided and rounded to the column's precision as that rung says. Each text is made from that number as above, with the same rules for traces and zero, and a larger quantity never shows a smaller one. A phrase with no number is only given to quantities that would get it anyway.
 - No other offer would merge fewer quantities, where one is merged if it shares its label with the next smaller one. Among equals, it's the largest magnitude's own rung, or else the nearest below, or else the nearest above, and on it the fewest places.
 - Each label's range holds exactly the quantities that the column's rung and precision give that label, whether or not they're in the column or fit the limit.
 - `is_distinct` is true just if different quantities all have different texts. It is true if any offer keeps them apart.
 
 **A table**
-- It's only refused for a flaw that the rung which is named really has, so a table with none is accepted. For `never_used` and `steps_backward`, a phrase with no number counts as the amount that its rung would have shown. For `ambiguous_singular`, that stops at the singular being the phrase with something else in place of `{n}`, at some precision that the rung allows. That this something is a number is only tested.
-- One with `{n}` twice in a phrase or a singular is refused, as is one whose precision or places are out of range.
+- It's only refused for a flaw that the rung which is named really has, so a table with none is accepted. For `never_used` and `steps_backward`, a phrase with no number counts as the amount that its rung would have shown. For `ambiguous_singular`, that stops at the singular being the phrase with something else in place of `{n}`, at some precision that the rung allows. For `ambiguous_trace` it stops there too, unless the trace has the singular's text. That this something is a number is only tested.
+- One with `{n}` twice in a phrase, a singular or a trace wording is refused, as is one with a trace wording for a phrase with no number, or whose precision or places are out of range. It's only refused for its places if that rung's precision is in range.
 - No table or quantity makes the package panic or overflow.
 
-**Where the proofs stop.** They're about calls that return, so they assume that memory doesn't run out, as it could while a label's text is built, and they say nothing of time. They rely on the claims of Stet's standard library, as for printing an integer. Amounts go by the divisors, so nothing checks that your phrases name the right units. No rule is left to a check at run time, other than those that `Ladder.new` makes of your table.
+**Where the proofs stop.** They're about calls that return, so they assume that memory doesn't run out, as it could while a label's text is built, and they say nothing of time. They rely on the claims of Stet's standard library, as for printing an integer. Amounts go by the divisors, so nothing checks that your phrases name the right units, or that a trace wording doesn't say "nothing" in other words. No rule is left to a check at run time, other than those that `Ladder.new` makes of your table.
 
 ## What's only tested
 - That the earliest rung is the one named, if several are never used or step backward.
-- That a singular is refused if it has a number that no label would spell that way, such as "+7 days".
-- That a singular such as "in no days" is accepted for "in {n} days".
+- That a singular or a trace wording is refused if it has a number that no label would spell that way, such as "+7 days", or "0 km" at a precision of 1.
+- That a singular or a trace wording such as "in no days" is accepted for "in {n} days".
 
-A slow model in tests/ also checks labels, ranges, columns, limits and refusals on generated tables, both small and huge. test/large.stet runs a ladder of 100,000 rungs and columns of a million quantities, with and without places and a limit.
+A slow model in tests/ also checks labels, ranges, columns, limits, traces and refusals on generated tables, both small and huge. test/large.stet runs a ladder of 100,000 rungs and columns of a million quantities, with and without places, a limit and traces.
