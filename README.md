@@ -67,25 +67,29 @@ demo/main.stet also shows relative times, and file sizes where a small one reads
 These hold for every accepted table and every Int (rules.stet).
 
 **A label**
-- It's on a rung that its quantity reaches or rounds up to, and the quantity neither reaches nor rounds up to the next. So the number shown is always under the next threshold.
-- That number is the quantity, divided and rounded as its rung says. A quantity that spilled over is shown as the threshold.
+- A quantity moves to the next rung just when it reaches that rung's threshold, or rounds up to it. So the amount shown is always under the next threshold. That's only for single labels: a column may show "1000K".
+- Its number is the quantity, divided and rounded as its rung says. For a quantity that spilled over, it's the threshold that is divided and rounded.
 - Its text is the rung's phrase, or its singular for exactly one, with the sign and that number, to the rung's precision, in place of `{n}`. With no `{n}`, it's the phrase after any minus sign.
 - It's a trace just if its rung has a trace wording, and its number is zero though its quantity isn't. Its text is then that wording, with the sign and the smallest step. So on such a rung, only 0 has the text of the phrase with a zero at that precision, and on any other rung nothing is a trace.
-- A larger quantity never gets a label with a rung further toward the negative end, or, if both labels have numbers, with a smaller amount. A trace's amount is zero, and on one rung it comes between 0 and the smallest step.
+- A larger quantity never shows a smaller amount, and never goes back to an earlier rung. Below 0, the rungs run in reverse. A phrase with no number is only compared by its rung.
+- On one rung, a trace comes between 0 and the smallest step. Between rungs it counts as zero, so nothing stops "<1 min" from being followed by "0 h", on a rung with no trace wording.
 - Its range holds exactly the quantities with the same rung and text, which are also those with the same rung, sign, digits and `is_trace`. So an accepted singular or trace wording is never the text of another label on its rung.
 - `next_change()` and `previous_change()` are the quantities just outside that range, and none only at the ends of Int.
 
 **A column, with a limit or without**
 - It fails with `NoSharedRung` just if no rung has a number and the quantities don't all belong on one rung. Otherwise it fails just if no rung and precision fit the limit. An empty one never fails, and has the first rung at its own precision.
 - No cell's number has more digits than the limit, where a trace's number is zero. If nothing fits, the `least_limit` works, as does any larger limit, and no smaller one does.
-- It uses one rung and one precision, which are on offer. At the rung's own precision, a quantity that belongs on that rung shows the number that it has by itself. Any other number is the quantity, divided and rounded to the column's precision as that rung says. Each text is made from that number as above, with the same rules for traces and zero, and a larger quantity never shows a smaller one. A phrase with no number is only given to quantities that would get it anyway.
-- No other offer would merge fewer quantities, where one is merged if it shares its label with the next smaller one. Among equals, it's the largest magnitude's own rung, or else the nearest below, or else the nearest above, and on it the fewest places.
-- Each label's range holds exactly the quantities that the column's rung and precision give that label, whether or not they're in the column or fit the limit.
+- It uses one rung and one precision, which are on offer. A phrase with no number is only given to quantities that would get it anyway.
+- At the rung's own precision, a quantity that belongs on that rung shows the number that it has by itself. Any other number is the quantity, divided and rounded to the column's precision as that rung says.
+- Each text is made from its number as a single label's is, with the same rules for traces and zero. A larger quantity never shows as a smaller one.
+- No other offer gives more different labels. Among equals, it takes the largest magnitude's own rung, or else the nearest below, or else the nearest above, and on it the fewest places.
+- Each label's range holds exactly the quantities that the column's rung and precision give that label, whether or not they're in the column or fit the limit. It doesn't say when the column would choose another rung or precision, which can happen while every quantity stays in its range.
 - `is_distinct` is true just if different quantities all have different texts. It is true if any offer keeps them apart.
 
 **A table**
-- It's only refused for a flaw that the rung which is named really has, so a table with none is accepted. For `never_used` and `steps_backward`, a phrase with no number counts as the amount that its rung would have shown. For `ambiguous_singular`, that stops at the singular being the phrase with something else in place of `{n}`, at some precision that the rung allows. For `ambiguous_trace` it stops there too, unless the trace has the singular's text. That this something is a number is only tested.
-- One with `{n}` twice in a phrase, a singular or a trace wording is refused, as is one with a trace wording for a phrase with no number, or whose precision or places are out of range. It's only refused for its places if that rung's precision is in range.
+- If it's refused, the rung that's named really has that flaw. For `never_used` and `steps_backward`, a trace counts as zero, and a phrase with no number as the amount that its rung would have shown.
+- If a singular or a trace wording is refused for reading like the phrase with a number, it does match the phrase's words around `{n}`. That it has a number between them is only tested.
+- It's always refused if a wording has `{n}` twice, if a phrase with no number has a trace wording, or if a precision or places are out of range. The places are only blamed if that rung's precision is in range.
 - No table or quantity makes the package panic or overflow.
 
 **Where the proofs stop.** They're about calls that return, so they assume that memory doesn't run out, as it could while a label's text is built, and they say nothing of time. They rely on the claims of Stet's standard library, as for printing an integer. Amounts go by the divisors, so nothing checks that your phrases name the right units, or that a trace wording doesn't say "nothing" in other words. No rule is left to a check at run time, other than those that `Ladder.new` makes of your table.
