@@ -63,6 +63,11 @@ internal fn Rung.flaw(self) -> Flaw? {
 
 fn Rung.singular_flaw(self) -> Flaw? {
   require 0 <= @fewest() <= @most() <= max_precision
+  claim if result is some(flaw) { @has_flaw(flaw) }
+  claim if result is none {
+    (if @singular is some(singular) { singular.count(slot) <= 1 })
+      and every precision in @fewest()..=@most() { @with_precision(precision).has_clear_singular() }
+  }
 
   singular = try @singular
   if singular.count(slot) > 1 { return :repeated_number }
@@ -80,6 +85,11 @@ fn Rung.singular_flaw(self) -> Flaw? {
 
 fn Rung.trace_flaw(self) -> Flaw? {
   require 0 <= @fewest() <= @most() <= max_precision
+  claim if result is some(flaw) { @has_flaw(flaw) }
+  claim if result is none {
+    (if @trace is some(trace) { trace.count(slot) <= 1 and @shows_number() })
+      and every precision in @fewest()..=@most() { @with_precision(precision).has_clear_trace() }
+  }
 
   trace = try @trace
   if trace.count(slot) > 1 { return :repeated_number }
@@ -163,8 +173,9 @@ fn Rung.reads_as_a_number(self, text: Str, precision: Int) -> Bool {
   text == fill(singular, "", one) or text == fill(singular, "-", one)
 }
 
-// Returns what a text has in place of the phrase's {n}, or none if their other words differ.
-fn match_slot(phrase: Str, text: Str) -> Str? {
+// Returns what a text has in place of the phrase's {n}, or none if their other words differ. It
+// compares bytes, since a proof about where characters begin is too hard for callers to repeat.
+fn match_slot(phrase: Str, text: [u8]) -> [u8]? {
   claim result == in_slot(phrase, text)
 
   (before, after) = phrase.cut_text(slot)
@@ -173,16 +184,14 @@ fn match_slot(phrase: Str, text: Str) -> Str? {
 
 // A float covers other spellings, such as "+.5" and "1e3". The kind that a label has is looked for
 // directly, since that can be proved for any number of digits.
-fn is_number(text: Str) -> Bool {
+fn is_number(text: [u8]) -> Bool {
   claim if is_numeral(text) { result }
 
-  (whole, fraction) = text.trim_prefix("-").cut('.')
+  (whole, fraction) = (text.strip_prefix("-") else text).cut('.')
   (is_digits(whole) and is_digits(fraction else "0")) or text.to_float() is not none
 }
 
-fn is_digits(text: Str) -> Bool {
-  not text.is_empty() and text.bytes.all(byte => byte.is_digit())
-}
+fn is_digits(text: [u8]) -> Bool { not text.is_empty() and text.all(byte => byte.is_digit()) }
 
 // A phrase with no number still gets the sign, or -2 years would read the same as 2 years.
 fn fill(phrase: Str, sign: Str, number: Str) -> Text {
