@@ -15,6 +15,7 @@
 8. No cell ever has more digits than my limit. If I'm told that nothing fits, the limit that I'm given works, and no smaller one does.
 9. On a rung with a trace wording, only 0 reads as zero.
 10. If my ladder has no trace wording, traces change none of its labels or columns, and don't slow it down.
+11. If my program only imports and calls the package, I can release it from a clean checkout with an empty cache, even under `must not panic`.
 
 ## Other rules
 - Negatives are labeled, as their magnitude with a minus sign. For other wording, as in "in 3 hours", a caller keeps a second ladder.

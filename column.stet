@@ -35,11 +35,12 @@ NothingFits is Shown {
 // No cell has more digits than that of the largest magnitude, so only that one is measured.
 pub data Limit { digits: Int, largest: Magnitude }
 
-data Choice { position: Size, precision: Int, merged: Size }
+data Choice { position: Size, precision: Int, merged: Size } where 0 <= precision <= max_precision
 
 // Takes the offer that merges the fewest quantities. `usual` is the position to stay closest to.
 pub fn lay_out(spans: [Span], usual: Size, quantities: [Int], limit: Limit?) -> Column? {
-  proved require usual < spans.size and every own in spans { is_usable(own) }
+  require usual < spans.size
+  proved require every own in spans { is_usable(own) }
   claim (result is none) == every own in spans { not has_offer(own, quantities, limit) }
   claim if result is some(column) {
     0 <= column.rung < spans.size and is_laid_out(column, spans[column.rung], quantities, limit)
@@ -117,9 +118,11 @@ fn least_width(own: Span, largest: Magnitude) -> Int {
 }
 
 fn choose(spans: [Span], usual: Size, sorted: [Int], limit: Limit?) -> Choice? {
-  proved require usual < spans.size and sorted.is_sorted() and every own in spans { is_usable(own) }
+  require usual < spans.size
+  proved require sorted.is_sorted() and every own in spans { is_usable(own) }
+  claim if result is some(choice) { choice.position < spans.size }
   claim if result is some(choice) {
-    choice.position < spans.size and describes(choice, spans[choice.position], sorted, limit)
+    describes(choice, spans[choice.position], sorted, limit)
   } else {
     every own in spans { not has_offer(own, sorted, limit) }
   }
@@ -131,9 +134,9 @@ fn choose(spans: [Span], usual: Size, sorted: [Int], limit: Limit?) -> Choice? {
 
   var best: Choice? = none
   for attempt in 0..spans.size {
+    invariant if best is some(choice) { choice.position < spans.size }
     invariant if best is some(choice) {
-      choice.position < spans.size
-        and describes(choice, spans[choice.position], sorted, limit)
+      describes(choice, spans[choice.position], sorted, limit)
         and preference(choice.position, usual) < attempt
         and choice.merged > 0
     }
@@ -162,9 +165,8 @@ fn choose(spans: [Span], usual: Size, sorted: [Int], limit: Limit?) -> Choice? {
 fn best_offer(own: Span, position: Size, sorted: [Int], limit: Limit?) -> Choice? {
   proved require is_usable(own) and may_use(own, sorted) and sorted.is_sorted()
   claim (result is none) == not has_offer(own, sorted, limit)
-  claim if result is some(choice) {
-    choice.position == position and describes(choice, own, sorted, limit)
-  }
+  claim if result is some(choice) { choice.position == position }
+  claim if result is some(choice) { describes(choice, own, sorted, limit) }
 
   claim if result is some(choice) {
     every places in 0..=max_precision {
@@ -177,11 +179,9 @@ fn best_offer(own: Span, position: Size, sorted: [Int], limit: Limit?) -> Choice
   var best: Choice? = none
   lowest = lowest_to_try(own, limit)
   for precision in lowest..most_places(own) + 1 {
+    invariant if best is some(choice) { choice.position == position }
     invariant if best is some(choice) {
-      choice.position == position
-        and describes(choice, own, sorted, limit)
-        and choice.precision < precision
-        and choice.merged > 0
+      describes(choice, own, sorted, limit) and choice.precision < precision and choice.merged > 0
     }
 
     invariant every places in lowest..precision {
@@ -206,6 +206,7 @@ fn best_offer(own: Span, position: Size, sorted: [Int], limit: Limit?) -> Choice
 // A rung only gives up as many places as it must to fit, and never does so to keep values apart.
 fn lowest_to_try(own: Span, limit: Limit?) -> Int {
   proved require is_usable(own)
+  claim result >= 0
   claim fewest_places(own) <= result <= own.rung.precision
   claim result == fewest_places(own) or is_within(own, result, limit)
   claim every higher in result + 1..=own.rung.precision { not is_within(own, higher, limit) }
@@ -217,7 +218,8 @@ fn lowest_to_try(own: Span, limit: Limit?) -> Int {
 }
 
 fn fits(own: Span, precision: Int, limit: Limit?) -> Bool {
-  proved require own.is_valid() and 0 <= precision <= max_precision
+  require 0 <= precision <= max_precision
+  proved require own.is_valid()
   claim result == is_within(own, precision, limit)
 
   Limit { digits, largest } = limit else return true
@@ -226,7 +228,8 @@ fn fits(own: Span, precision: Int, limit: Limit?) -> Bool {
 
 // Returns how many digits a magnitude's cell would have.
 fn width(own: Span, precision: Int, magnitude: Magnitude) -> Int {
-  proved require own.is_valid() and 0 <= precision <= max_precision
+  require 0 <= precision <= max_precision
+  proved require own.is_valid()
   claim result == digit_count(stretched(own, precision), magnitude)
 
   if not own.shows_number { return 0 }
@@ -253,8 +256,7 @@ fn preference(index: Size, usual: Size) -> Size {
 // A rung with a number can state any quantity. One without is only true of its own, since 3 hours
 // isn't "under a minute". Nothing spills into a rung at any precision but its own.
 pub fn stretched(own: Span, precision: Int) -> Span {
-  proved require own.rung.divisor >= 1 and 0 <= precision <= max_precision
-
+  require 0 <= precision <= max_precision
   claim if own.is_valid() { result.is_valid() }
 
   if not own.shows_number { return own }

@@ -38,7 +38,7 @@ pub fn Grid.round(self, magnitude: Magnitude) -> i128 {
 
 // Returns the least whole number that rounds to `mark` or beyond. For mark 0, it may be negative.
 pub fn Grid.first_reaching(self, mark: i128) -> i128 {
-  proved require @is_in_range(mark)
+  require @is_in_range(mark)
   claim @reaches(result, mark) and not @reaches(result - 1, mark)
 
   (@boundary(mark) + ticks_per_whole - 1).floor_div(ticks_per_whole)
@@ -54,7 +54,7 @@ pub fn Grid.spill_point(self, threshold: Magnitude) -> i128 {
 
 // Returns the first tick that rounds to `mark`.
 fn Grid.boundary(self, mark: i128) -> i128 {
-  proved require @is_in_range(mark)
+  require @is_in_range(mark)
 
   takes_tie = @step / 2
   leaves_tie = (@step - 1) / 2
@@ -70,8 +70,8 @@ fn Grid.boundary(self, mark: i128) -> i128 {
 }
 
 // No magnitude rounds past these marks, or needs the boundary of a later one.
-spec fn Grid.is_in_range(self, mark: Int) -> Bool {
-  mark >= 0 and mark * @step <= max_magnitude * ticks_per_whole + 2 * @step
+fn Grid.is_in_range(self, mark: i128) -> Bool {
+  0 <= mark <= max_magnitude * ticks_per_whole / @step + 2
 }
 
 // Whether a magnitude rounds to `mark` or beyond.

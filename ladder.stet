@@ -5,6 +5,8 @@ pub module
 
 part rules
 
+// A caller with this line can't use claims to prove our guards, so each one has to follow from a
+// `where`, a `require` or a short claim, or from being inlined. test/strict_caller.sh checks that.
 must not panic
 
 import ./column
@@ -32,8 +34,8 @@ InvalidRung is Shown {
 }
 
 // A table of rungs that has been checked. Its spans are in order, and cover every magnitude.
-pub type Ladder { spans: List<Span> }
-  claim @spans.size > 0 and @spans[@spans.size - 1].last == max_magnitude
+pub type Ladder { spans: List<Span> } where spans.size > 0
+  claim @spans[@spans.size - 1].last == max_magnitude
   claim is_chain(@spans) and is_rising(@spans)
   claim every own in @spans { own.rung.has_usable_places() }
 
@@ -119,13 +121,15 @@ fn largest_of(quantities: [Int]) -> Magnitude {
 fn Ladder.position_of(self, magnitude: Magnitude) -> Size {
   claim result < @spans.size and @spans[result].first <= magnitude <= @spans[result].last
 
-  @spans.partition_point(candidate => candidate.last < magnitude)
+  // Counts the later spans that it has reached.
+  @spans[1..].partition_point(later => later.first <= magnitude)
 }
 
 // Makes the checks that don't depend on rounding.
 fn check_rungs(rungs: [Rung]) fails InvalidRung {
+  claim if succeeds { is_checked(rungs) }
   claim if succeeds {
-    is_checked(rungs) and every row in rungs {
+    every row in rungs {
       row.has_usable_places()
         and not row.has_flaw(:repeated_number)
         and not row.has_flaw(:trace_without_number)
@@ -144,7 +148,7 @@ fn check_rungs(rungs: [Rung]) fails InvalidRung {
   }
 }
 
-fn span_at(rungs: [Rung], position: Size) -> Span {
+inline fn span_at(rungs: [Rung], position: Size) -> Span {
   proved require is_checked(rungs) and position < rungs.size
 
   row = rungs[position]
@@ -162,7 +166,7 @@ fn span_at(rungs: [Rung], position: Size) -> Span {
 }
 
 // Returns the least magnitude that gets as far as a position, which may be one past the last rung.
-fn start_of(rungs: [Rung], position: Size) -> i128 {
+inline fn start_of(rungs: [Rung], position: Size) -> i128 {
   proved require is_checked(rungs) and position <= rungs.size
 
   if position == 0 { return 0 }
@@ -170,11 +174,11 @@ fn start_of(rungs: [Rung], position: Size) -> i128 {
   rungs[position - 1].grid().spill_point(rungs[position].threshold)
 }
 
-spec fn is_checked(rungs: [Rung]) -> Bool {
+fn is_checked(rungs: [Rung]) -> Bool {
   rungs.size > 0
     and rungs[0].threshold == 0
-    and (every row in rungs { row.has_valid_numbers() })
-    and every i in 1..rungs.size { rungs[i].threshold > 0 }
+    and rungs.all(row => row.is_in_range())
+    and rungs[1..].all(row => row.threshold > 0)
 }
 
 // The first span begins at 0, and each other one where the span before it spills over.

@@ -188,6 +188,14 @@ pub proof fn no_cell_exceeds_the_limit(ladder: Ladder, quantities: [Int], limit:
 
   column_takes_an_offer(ladder, quantities, limit)
   column_uses_one_rung(ladder, quantities, limit, at)
+
+  // The cell is the one that was measured against the limit.
+  prove column_of(ladder, quantities, limit) == laid_out
+  prove fits(ladder, laid_out.rung, laid_out.precision, quantities, limit)
+  prove digits_in_cell(ladder, laid_out.rung, laid_out.precision, quantities[at]) <= limit
+  prove if laid_out.labels[at].digits is some(digits) {
+    digits == absolute(signed_digits(ladder, laid_out.rung, laid_out.precision, quantities[at]))
+  }
 }
 
 // A column with no shared rung fails that way whatever the limit, and no other column does.
@@ -852,5 +860,15 @@ proof fn lower_start_steps_backward(before: Span, next: Span) {
   grid_rounds_as_specified(before.rung, before.last)
   grid_rounds_as_specified(next.rung, next.threshold)
   spills_from_spill_point(before.grid, next.threshold, before.last)
-  prove not gets_to(next.threshold, before.rung, before.last)
+  prove before.amount(before.last) == before.rung.amount(before.rung.rounded(before.last))
+  prove next.amount(next.first) == next.rung.amount(next.rung.rounded(next.threshold))
+  one_quantity_steps_backward(before.rung, next.rung, before.last)
+}
+
+proof fn one_quantity_steps_backward(before: Rung, row: Rung, quantity: Int) {
+  require before.has_valid_numbers() and row.has_valid_numbers()
+  require before.threshold <= quantity < row.threshold
+    and not gets_to(row.threshold, before, quantity)
+  require before.amount(before.rounded(quantity)) > row.amount(row.rounded(row.threshold))
+  claim steps_backward(before, row)
 }

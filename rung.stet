@@ -45,7 +45,8 @@ pub table Flaw            | explanation: Str {
 
 // Returns what's wrong with this rung by itself, if anything.
 internal fn Rung.flaw(self) -> Flaw? {
-  claim if result is none { @has_valid_numbers() and @has_usable_places() }
+  claim if result is none { @is_in_range() }
+  claim if result is none { @has_usable_places() }
   claim if result is none {
     not @has_flaw(:repeated_number) and not @has_flaw(:trace_without_number)
   }
@@ -108,6 +109,15 @@ fn Rung.trace_flaw(self) -> Flaw? {
 internal fn Rung.fewest(self) -> Int { @fewest_places else @precision }
 
 internal fn Rung.most(self) -> Int { @most_places else @precision }
+
+// What arithmetic on a rung relies on. Unlike `has_usable_places`, it still holds at any other
+// precision from 0 to 18.
+internal fn Rung.is_in_range(self) -> Bool {
+  @divisor >= 1
+    and 0 <= @precision <= max_precision
+    and 0 <= (@fewest_places else 0) <= max_precision
+    and 0 <= (@most_places else 0) <= max_precision
+}
 
 internal fn Rung.with_precision(self, precision: Int) -> Rung { Rung { ..self, precision } }
 

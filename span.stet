@@ -43,7 +43,7 @@ pub data Span {
   spill_point: Magnitude,
   threshold: Magnitude,
   last: Magnitude,
-}
+} where rung.is_in_range() and first <= rung.threshold
 
 pub fn magnitude_of(quantity: Int) -> Magnitude { i128(quantity).abs() }
 
@@ -85,7 +85,7 @@ pub fn Span.range(self, quantity: Int) -> (Int, Int) {
 }
 
 // Does as `range` does, without rounding the quantity again. A phrase with no number needs no mark.
-fn Span.range_at(self, quantity: Int, mark: i128) -> (Int, Int) {
+inline fn Span.range_at(self, quantity: Int, mark: i128) -> (Int, Int) {
   proved require @is_valid() and @holds(quantity)
   proved require if @shows_number { mark == @mark(magnitude_of(quantity)) }
   claim result.0 <= quantity <= result.1 and (result.1 < 0) == @shows_minus(quantity)
@@ -105,7 +105,7 @@ fn Span.range_at(self, quantity: Int, mark: i128) -> (Int, Int) {
 }
 
 // Returns the least and the greatest magnitude that have the same label as this one.
-fn Span.magnitudes_like(self, magnitude: Magnitude, mark: i128) -> (i128, i128) {
+inline fn Span.magnitudes_like(self, magnitude: Magnitude, mark: i128) -> (i128, i128) {
   proved require @is_valid() and @first <= magnitude <= @last
   proved require if @shows_number { mark == @mark(magnitude) }
   claim @first <= result.0 <= magnitude <= result.1 <= @last
