@@ -55,7 +55,7 @@ fn check_traces() {
   row = Rung { threshold: 0, divisor: 10.pow(18), most_places: 9, phrase: `{n}`, trace: `<{n}` }
   small = List.filled_by(1_000_000, i => i * 7919 % 1_000_000 - 500_000)
   column = Ladder.new([row]).column_within(small + [Int.min_value()], 10)
-  if column.labels.count(label => label.is_trace) != 999_999 or column.labels[0].text != "<-1" {
+  if column.labels.count(label => label.is_trace) != 999_999 or column.labels[0].text != "-<1" {
     fail Wrong { what: "the column of traces" }
   }
 }

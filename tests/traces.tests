@@ -59,13 +59,27 @@ test "toward a limit, a trace counts as the zero that it replaces" {
 
 test "a negative trace has a sign, so that its range has no hole at 0" {
   label = distances().label(-20)
-  expect label.text == "under -0.1 km" and label.is_negative and range(label) == (-49, -1)
+  expect label.text == "-under 0.1 km" and label.is_negative and range(label) == (-49, -1)
   expect minutes("moments").label(-29).text == "-moments"
+}
+
+test "the sign goes in front of a whole trace wording, so that it doesn't look like the smaller" {
+  column = sizes().column_within([-100_000, -4000, 0, 4000, 32_100_000], 3)
+  expect texts(column) == ["-0.1 MB", "-<0.1 MB", "0.0 MB", "<0.1 MB", "32.1 MB"]
+
+  cell = column.labels[1]
+  expect cell.is_trace and cell.is_negative and cell.digits == 0 and range(cell) == (-49_999, -1)
+}
+
+test "any other label has its sign just before its number" {
+  row = Rung { threshold: 0, divisor: 1000, precision: 1, phrase: `about {n} km` }
+  ladder = Ladder.new([Rung { ..row, trace: `under {n} km` }])
+  expect [-20, -50].map(n => ladder.label(n).text) == ["-under 0.1 km", "about -0.1 km"]
 }
 
 test "a column tells traces from 0 and by their signs, but not from each other" {
   column = sizes().column([-4000, 0, 4000, 32_100_000])
-  expect texts(column) == ["<-0.1 MB", "0.0 MB", "<0.1 MB", "32.1 MB"] and column.is_distinct
+  expect texts(column) == ["-<0.1 MB", "0.0 MB", "<0.1 MB", "32.1 MB"] and column.is_distinct
   expect not sizes().column_within([3000, 4000, 32_100_000], 3).is_distinct
 }
 
@@ -94,6 +108,17 @@ test "a trace wording can't read like the phrase with a number, least of all zer
 
   // For a negative trace, this would be "-2 points", which is also for 2.
   expect Ladder.new([Rung { ..row, phrase: `-{n} points`, trace: "2 points" }]) fails ambiguous
+}
+
+test "a negative trace is compared with other labels as it's shown, with its sign in front" {
+  row = Rung { threshold: 0, divisor: 1000, precision: 1, phrase: "", trace: `<{n} km` }
+
+  // Both -20 and 100 would be "-<0.1 km".
+  expect Ladder.new([Rung { ..row, phrase: `-<{n} km` }]) fails ambiguous
+  expect Ladder.new([Rung { ..row, phrase: `{n} km`, singular: "-<0.1 km" }]) fails ambiguous
+
+  ladder = Ladder.new([Rung { ..row, phrase: `<-{n} km` }])
+  expect [-20, 100].map(n => ladder.label(n).text) == ["-<0.1 km", "<-0.1 km"]
 }
 
 test "nor can it be the singular, with either sign, at any precision that a column may use" {
