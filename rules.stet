@@ -43,6 +43,17 @@ pub proof fn only_zero_reads_as_zero(ladder: Ladder, quantity: Int) {
   zero_text_is_for_zero(ladder.spans[label.rung], quantity, label)
 }
 
+// A negative trace reads as the positive one after a minus sign. Anywhere inside a wording such as
+// "<{n} MB", the sign would change what it says.
+pub proof fn negative_trace_mirrors_the_positive(ladder: Ladder, negative: Int, positive: Int) {
+  require negative < 0 < positive
+
+  spec low = ladder.label(negative)
+  spec high = ladder.label(positive)
+
+  claim if low.is_trace and high.is_trace and low.rung == high.rung { low.text == "-" + high.text }
+}
+
 // A quantity is on a rung if it gets to that rung's threshold, and doesn't get to the next.
 pub proof fn spills_exactly_when_it_rounds_up(ladder: Ladder, quantity: Int) {
   spec rungs = ladder.rungs()
@@ -273,6 +284,26 @@ pub proof fn only_zero_reads_as_zero_in_a_column(
   }
 
   zero_text_is_for_zero(span_of(ladder, laid_out), quantities[at], laid_out.labels[at])
+}
+
+pub proof fn negative_trace_mirrors_the_positive_in_a_column(
+  ladder: Ladder,
+  quantities: [Int],
+  limit: Int?,
+  i: Size,
+  j: Size,
+) {
+  require i < quantities.size and j < quantities.size and quantities[i] < 0 < quantities[j]
+  require column_of(ladder, quantities, limit) succeeds
+
+  spec laid_out = column_of(ladder, quantities, limit)
+  spec low = laid_out.labels[i]
+  spec high = laid_out.labels[j]
+
+  claim if low.is_trace and high.is_trace { low.text == "-" + high.text }
+
+  whole = span_of(ladder, laid_out)
+  prove whole.gives(quantities[i], low) and whole.gives(quantities[j], high)
 }
 
 // At its own precision, a rung shows the same number for a quantity by itself and in a column.

@@ -50,9 +50,11 @@ pub fn wording(rung: Rung, sign: Str, magnitude: i128) -> Text {
   var number = "{digits}".pad_start(rung.precision + 1, '0')
   if rung.precision > 0 { number.insert(number.size - rung.precision, ".") }
 
-  phrase = if rung.trace is some(trace) and is_trace(rung, magnitude) {
-    trace
-  } else if digits == 10.pow(rung.precision) {
+  if rung.trace is some(trace) and is_trace(rung, magnitude) {
+    return sign + trace.replace(`{n}`, number)
+  }
+
+  phrase = if digits == 10.pow(rung.precision) {
     rung.singular else rung.phrase
   } else {
     rung.phrase
