@@ -1,8 +1,7 @@
 # Notes
 
 ## Open questions
-- **May a trace wording be refused for reading like another label?** Taken as yes, though the ticket gives only two reasons to refuse one. With the phrase "{n} MB", the trace wording "{n} MB" would give one text two ranges, against rule 3, and "0 MB" would read as zero, against rule 9. The flaw is `ambiguous_trace`.
-- **How should a negative trace read?** Taken as any other negative does: its magnitude's label, with a minus sign just before the number. That gives "<-0.1 MB", which is about the magnitude, and is wrong if it's read as an inequality. "-<0.1 MB" is the other choice. It needs some sign, or its range would have a hole at 0.
+None.
 
 ## Rules that always hold
 1. I never see a thousand thousands in a single label: a value that rounds up to the next threshold uses the next rung, and no other value does so early.
@@ -27,13 +26,13 @@
 - A rung's trace wording replaces its phrase when the quantity isn't 0 but its number would be zero, by itself or in a column. Its `{n}` is the smallest step at the precision in use, and the singular plays no part in it. The label has the digits 0, and says that it's a trace.
 - On such a rung, 0, the positive traces and the negative traces are three labels with a range each, so a column counts them as kept apart.
 - A trace counts as zero when amounts are compared, so a later rung with no trace wording may still begin at "0.0".
-- A trace wording is refused if it has `{n}` twice, or if the phrase has no number. So is one that, with either sign and at any precision that the rung allows, reads like the phrase with a number or has the singular's text. A number here is any decimal or float, even 1.
+- A trace wording is refused if it has `{n}` twice, or if the phrase has no number. So is one that, with or without a minus sign in front and at any precision that the rung allows, reads like the phrase with a number or has the singular's text. A number here is any decimal or float, even 1.
 - In a column, each rung offers every precision that fits, from its own up to its most. Only if its own doesn't fit does it also offer the greatest lower one that does, down to its fewest. The column takes the offer with the most different labels, and among equals the usual rung, and on it the fewest places.
 - At any precision but the rung's own, a column simply divides and rounds every quantity, so nothing spills.
 - A limit counts all the digits of a cell's number, so "-0.25M" has three. A singular counts as the number that it stands for, a trace as the zero that it replaces, and a phrase with no number has none. Any integer is a valid limit, and it doesn't narrow a range.
 - A column with no shared rung fails that way whatever the limit.
 - A phrase with no number still has a divisor, precision and rounding. They decide when it spills over, and the amount that the next rung's first label mustn't fall below.
-- The minus sign goes just before the number, or in front of a phrase that has none: "-3K", "-an hour ago".
+- The minus sign goes just before the number, or in front of a phrase that has none: "about -3K", "-an hour ago". It goes in front of the whole of a trace wording: "-<0.1 MB".
 - Numbers have a "." for the decimal point, and no separators between thousands.
 - The singular also applies at a precision above 0, as in "1.0 mile".
 - A rung is refused if a phrase has `{n}` twice, if it has a singular but no `{n}` in its phrase, or if its singular reads like its phrase with another number. "1 km" may be the singular of "{n} km" at any precision, as may "1.0 km" at a precision of 1. Any other decimal or float counts as another number, even "+1 km", or "1.0 km" at a precision of 2. "1,000 km" doesn't count as a number.

@@ -47,11 +47,11 @@ demo/main.stet also shows relative times, and file sizes where a small one reads
 ## The calls
 - **`Ladder.new(rungs)`** checks the table. It fails with an `InvalidRung`, which says which rung and why, if a rung is malformed or could never be used, or if a larger quantity would look smaller, as when "99 days" is followed by "3 months".
   - Unless 0 ≤ `fewest_places` ≤ `precision` ≤ `most_places` ≤ 18, the flaw is `places_out_of_range`, or `precision_out_of_range` if the precision itself isn't from 0 to 18. A singular has to be clear at every precision in that range, so "1 km" will do where "1.0 km" won't. Otherwise the places have no effect on single labels, or on a phrase with no number.
-  - A trace wording is refused if it has `{n}` twice (`repeated_number`), if the phrase has no number (`trace_without_number`), or if at any of those precisions it reads like the singular or like the phrase with a number, as "0 MB" does for "{n} MB" (`ambiguous_trace`).
+  - A trace wording is refused if it has `{n}` twice (`repeated_number`), if the phrase has no number (`trace_without_number`), or if at any of those precisions, with or without a minus sign in front, it reads like the singular or like the phrase with a number, as "0 MB" does for "{n} MB" (`ambiguous_trace`).
   - A phrase with no number counts as the amount that its rung would have shown. So for "just now" to last until "1 minute" at 90 seconds, give both rungs `divisor: 60, rounding: :down`.
 - **`ladder.label(quantity)`** returns a `Label` for any Int. A negative quantity is labeled as its magnitude, with a minus sign unless that's the label of 0.
   - `text` is what to show. To word it yourself, as for another locale, use `rung`, `is_negative`, `digits` (12 for 1.2) and `is_trace`.
-  - A trace has the digits 0. It doesn't share its label with 0, so a negative one has a minus sign, as in "<-0.1 MB".
+  - A trace has the digits 0. It doesn't share its label with 0, so a negative one has a minus sign, which goes in front of the whole wording: "-<0.1 MB".
   - `first` and `last` are the ends of the range that shares the label, both included. `next_change()` and `previous_change()` are the quantities just outside it, or none at the ends of Int.
 - **`ladder.column(quantities)`** returns a `Column`, with its `rung` and `precision`, its `labels` in your order, and `is_distinct`, which says whether different quantities all got different labels. Each label's text, digits and range are for that rung and precision.
   - Each rung offers every precision from its own up to its most, and the column takes the offer that gives the most different labels. Among equals, that's the largest magnitude's own rung, or else the nearest below, or else the nearest above, and on it the fewest places.
@@ -70,7 +70,7 @@ These hold for every accepted table and every Int (rules.stet).
 - A quantity moves to the next rung just when it reaches that rung's threshold, or rounds up to it. So the amount shown is always under the next threshold. That's only for single labels: a column may show "1000K".
 - Its number is the quantity, divided and rounded as its rung says. For a quantity that spilled over, it's the threshold that is divided and rounded.
 - Its text is the rung's phrase, or its singular for exactly one, with the sign and that number, to the rung's precision, in place of `{n}`. With no `{n}`, it's the phrase after any minus sign.
-- It's a trace just if its rung has a trace wording, and its number is zero though its quantity isn't. Its text is then that wording, with the sign and the smallest step. So on such a rung, only 0 has the text of the phrase with a zero at that precision, and on any other rung nothing is a trace.
+- It's a trace just if its rung has a trace wording, and its number is zero though its quantity isn't. Its text is then any minus sign, followed by that wording with the smallest step. So a negative trace reads as the positive one after a minus sign. On such a rung, only 0 has the text of the phrase with a zero at that precision, and on any other rung nothing is a trace.
 - A larger quantity never shows a smaller amount, and never goes back to an earlier rung. Below 0, the rungs run in reverse. A phrase with no number is only compared by its rung.
 - On one rung, a trace comes between 0 and the smallest step. Between rungs it counts as zero, so nothing stops "<1 min" from being followed by "0 h", on a rung with no trace wording.
 - Its range holds exactly the quantities with the same rung and text, which are also those with the same rung, sign, digits and `is_trace`. So an accepted singular or trace wording is never the text of another label on its rung.

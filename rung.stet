@@ -96,9 +96,8 @@ fn Rung.trace_flaw(self) -> Flaw? {
   if trace.count(slot) > 1 { return :repeated_number }
   if not @shows_number() { return :trace_without_number }
   for precision in @fewest()..@most() + 1 {
-    step = decimal(1, precision)
-    if @reads_as_a_number(fill(trace, "", step), precision)
-        or @reads_as_a_number(fill(trace, "-", step), precision) {
+    if @reads_as_a_number(fill_trace(trace, "", precision), precision)
+        or @reads_as_a_number(fill_trace(trace, "-", precision), precision) {
       return :ambiguous_trace
     }
   }
@@ -136,7 +135,7 @@ internal fn Rung.text(self, is_negative: Bool, digits: i128, is_trace: Bool = fa
   claim result == @wording(is_negative, digits, is_trace)
 
   sign = if is_negative { "-" } else { "" }
-  if is_trace and @trace is some(trace) { return fill(trace, sign, decimal(1, @precision)) }
+  if is_trace and @trace is some(trace) { return fill_trace(trace, sign, @precision) }
 
   number = decimal(digits, @precision)
   if @singular is some(singular) and digits == 10.pow(@precision) {
@@ -209,6 +208,16 @@ fn fill(phrase: Str, sign: Str, number: Str) -> Text {
 
   (before, after) = phrase.cut_text(slot)
   if after is some(suffix) { "{before}{sign}{number}{suffix}" } else { "{sign}{phrase}" }
+}
+
+// The sign goes in front of the whole wording, since "<-0.1" would say that it's below -0.1.
+fn fill_trace(trace: Str, sign: Str, precision: Int) -> Text {
+  require 0 <= precision <= max_precision
+  claim result == trace_text(trace, sign, precision)
+
+  (before, after) = trace.cut_text(slot)
+  suffix = after else return "{sign}{trace}"
+  "{sign}{before}{decimal(1, precision)}{suffix}"
 }
 
 fn decimal(digits: i128, precision: Int) -> Text {

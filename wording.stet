@@ -7,7 +7,7 @@ pub spec fn Rung.wording(self, is_negative: Bool, digits: Int, is_trace: Bool) -
   require 0 <= @precision <= max_precision
 
   if is_trace and @trace is some(trace) {
-    return filled(trace, sign_text(is_negative), fixed_point_text(1, @precision))
+    return trace_text(trace, sign_text(is_negative), @precision)
   }
 
   number = fixed_point_text(digits, @precision)
@@ -37,6 +37,10 @@ spec fn sign_text(is_negative: Bool) -> [u8] {
 spec fn filled(phrase: [u8], sign: [u8], number: [u8]) -> [u8] {
   at = phrase.find_bytes(`{n}`) else return sign + phrase
   phrase[..at] + sign + number + phrase[at + 3..]
+}
+
+spec fn trace_text(trace: [u8], sign: [u8], precision: Int) -> [u8] {
+  sign + filled(trace, "", fixed_point_text(1, precision))
 }
 
 pub spec fn Rung.has_clear_wording(self) -> Bool { @has_clear_singular() and @has_clear_trace() }
@@ -76,10 +80,9 @@ spec fn Rung.has_clear_trace(self) -> Bool {
   claim if result { @trace is none or @phrase.contains(`{n}`) }
 
   trace = @trace else return true
-  step = fixed_point_text(1, @precision)
   @phrase.contains(`{n}`)
-    and not @could_be_a_number(filled(trace, "", step))
-    and not @could_be_a_number(filled(trace, "-", step))
+    and not @could_be_a_number(trace_text(trace, "", @precision))
+    and not @could_be_a_number(trace_text(trace, "-", @precision))
 }
 
 spec fn Rung.could_be_a_number(self, text: [u8]) -> Bool {
@@ -89,7 +92,7 @@ spec fn Rung.could_be_a_number(self, text: [u8]) -> Bool {
 // Whether a trace's text has the phrase's other words, or is the singular's.
 spec fn Rung.trace_resembles_a_number(self, is_negative: Bool) -> Bool {
   trace = @trace else return false
-  text = filled(trace, sign_text(is_negative), fixed_point_text(1, @precision))
+  text = trace_text(trace, sign_text(is_negative), @precision)
   in_slot(@phrase, text) is not none or @is_singular_text(text)
 }
 
