@@ -115,6 +115,18 @@ pub proof fn larger_never_shows_as_smaller(ladder: Ladder, smaller: Int, larger:
   amounts_rise(ladder, magnitude_of(larger), magnitude_of(smaller))
 }
 
+// Nor does it if traces and phrases with no number are counted, whichever rungs they're on.
+pub proof fn larger_never_looks_smaller(ladder: Ladder, smaller: Int, larger: Int) {
+  require smaller <= larger
+
+  spec rungs = ladder.rungs()
+  spec low = ladder.label(smaller)
+  spec high = ladder.label(larger)
+
+  claim apparent_size(low, rungs[low.rung], smaller)
+    <= apparent_size(high, rungs[high.rung], larger)
+}
+
 // A range holds the quantities with the same rung, sign, digits and `is_trace`, and these are the
 // ones with the same rung and text.
 pub proof fn range_is_exact(ladder: Ladder, quantity: Int, other: Int) {
@@ -676,6 +688,19 @@ spec fn is_false_zero(label: Label, row: Rung, quantity: Int) -> Bool {
 // Orders the labels of one rung and precision. A trace comes between zero and the smallest step.
 spec fn standing(label: Label) -> Int {
   signed(label, if label.is_trace { 1 } else { 2 * (label.digits else 1) })
+}
+
+// Orders the labels of all rungs. Every trace comes between zero and any other amount, and a phrase
+// with no number counts as the amount that its rung would have shown.
+spec fn apparent_size(label: Label, row: Rung, quantity: Int) -> Int {
+  require row.has_valid_numbers()
+
+  if label.digits is some(digits) {
+    return signed(label, if label.is_trace { 1 } else { 2 * row.amount(digits) })
+  }
+
+  hidden = 2 * row.amount(row.rounded(max(absolute(quantity), row.threshold)))
+  if quantity < 0 { -hidden } else { hidden }
 }
 
 spec fn absolute(quantity: Int) -> Int { max(quantity, -quantity) }

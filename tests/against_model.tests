@@ -74,6 +74,30 @@ test "traces agree with the model on both sides of a boundary" {
   }
 }
 
+test "any zero, trace or amount may meet any other just where the model allows it" {
+  low_trace: Text? = each(none, "a trace")
+  (phrase, trace) = each((`{n} high`, some("a trace")), (`{n} high`, none), ("high", none))
+  for low in Rounding.all {
+    for high in Rounding.all {
+      for threshold in [1, 2, 3, 4, 5] {
+        check_table(
+          [
+            Rung { threshold: 0, divisor: 4, rounding: low, phrase: `{n} low`, trace: low_trace },
+            Rung {
+              threshold,
+              divisor: 8,
+              rounding: high,
+              phrase,
+              trace: trace.map(text => "{text}"),
+            },
+          ],
+          10,
+        )
+      }
+    }
+  }
+}
+
 test "huge tables agree with the model" (first: HugeRow, rest: List<HugeRow>, quantity: Int) {
   // Few long tables are sound, so each shorter one is tried too.
   all_rungs = model.huge_table([first] + rest)

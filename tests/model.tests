@@ -63,16 +63,18 @@ pub fn wording(rung: Rung, sign: Str, magnitude: i128) -> Text {
   if phrase.contains(`{n}`) { phrase.replace(`{n}`, sign + number) } else { sign + phrase }
 }
 
-// Whether every rung is used and no amount is less than the one before, going by the quantities up
-// to the last threshold. Beyond it there's only one rung.
+// Whether every rung is used, no amount is less than the one before and no zero follows a trace,
+// going by the quantities up to the last threshold. Beyond it there's only one rung.
 pub fn is_sound(rungs: [Rung]) -> Bool {
-  var used = Set<Int>(), numerator = i128(0), denominator = 1
+  var used = Set<Int>(), numerator = i128(0), denominator = 1, was_trace = false
   for quantity in 0..=rungs[rungs.size - 1].threshold {
     (at, magnitude) = climb(rungs, quantity)
     used.add(at)
     amount = rounded(rungs[at], magnitude) * rungs[at].divisor
     scale = 10.pow(rungs[at].precision)
     if amount * denominator < numerator * scale { return false }
+    if was_trace and amount == 0 and not is_trace(rungs[at], magnitude) { return false }
+    was_trace = is_trace(rungs[at], magnitude)
     numerator = amount
     denominator = scale
   }
@@ -106,9 +108,9 @@ pub fn refusal(rungs: [Rung]) -> InvalidRung? {
   none
 }
 
-// The amount that a magnitude is shown as, times 10^18.
-fn shown_amount(rung: Rung, magnitude: Int) -> i128 {
-  rounded(rung, magnitude) * rung.divisor * 10.pow(18 - rung.precision)
+// The amount that a magnitude is shown as, times 10^18, and then whether it's a trace above that.
+fn shown_amount(rung: Rung, magnitude: Int) -> (i128, Bool) {
+  (rounded(rung, magnitude) * rung.divisor * 10.pow(18 - rung.precision), is_trace(rung, magnitude))
 }
 
 pub data Offer { rung: Int, precision: Int }
