@@ -5,7 +5,7 @@ None.
 
 ## Rules that always hold
 1. I never see a thousand thousands in a single label: a value that rounds up to the next threshold uses the next rung, and no other value does so early.
-2. A larger quantity never displays as a smaller one, by itself or in a column at any precision.
+2. A larger quantity never displays as a smaller one, by itself or in a column at any precision, traces and negatives included.
 3. The range that I'm given holds exactly the quantities that get that label from that rung at that precision, so I redraw neither late nor for nothing.
 4. The number that I see is my quantity, divided and rounded as its rung says. At the rung's own precision, one that spilled over is shown as the threshold that it reached, in a column too. A trace has the digits 0, and shows the smallest step in their place.
 5. A column uses one rung and one precision, and if any pair on offer keeps its different values apart, they're kept apart.
@@ -25,7 +25,7 @@ None.
 - A precision outside 0 to 18 is `precision_out_of_range`, whatever the places are. Otherwise, places that are out of range are `places_out_of_range`, whose message names the fewest and the most places.
 - A rung's trace wording replaces its phrase when the quantity isn't 0 but its number would be zero, by itself or in a column. Its `{n}` is the smallest step at the precision in use, and the singular plays no part in it. The label has the digits 0, and says that it's a trace.
 - On such a rung, 0, the positive traces and the negative traces are three labels with a range each, so a column counts them as kept apart.
-- A trace counts as zero when amounts are compared, so a later rung with no trace wording may still begin at "0.0".
+- Between rungs, a trace counts as more than zero, and less than any amount above zero. All traces count as equal, whatever their steps.
 - A trace wording is refused if it has `{n}` twice, or if the phrase has no number. So is one that, with or without a minus sign in front and at any precision that the rung allows, reads like the phrase with a number or has the singular's text. A number here is any decimal or float, even 1.
 - In a column, each rung offers every precision that fits, from its own up to its most. Only if its own doesn't fit does it also offer the greatest lower one that does, down to its fewest. The column takes the offer with the most different labels, and among equals the usual rung, and on it the fewest places.
 - At any precision but the rung's own, a column simply divides and rounds every quantity, so nothing spills.

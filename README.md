@@ -48,6 +48,7 @@ demo/main.stet also shows relative times, and file sizes where a small one reads
 - **`Ladder.new(rungs)`** checks the table. It fails with an `InvalidRung`, which says which rung and why, if a rung is malformed or could never be used, or if a larger quantity would look smaller, as when "99 days" is followed by "3 months".
   - Unless 0 ≤ `fewest_places` ≤ `precision` ≤ `most_places` ≤ 18, the flaw is `places_out_of_range`, or `precision_out_of_range` if the precision itself isn't from 0 to 18. A singular has to be clear at every precision in that range, so "1 km" will do where "1.0 km" won't. Otherwise the places have no effect on single labels, or on a phrase with no number.
   - A trace wording is refused if it has `{n}` twice (`repeated_number`), if the phrase has no number (`trace_without_number`), or if at any of those precisions, with or without a minus sign in front, it reads like the singular or like the phrase with a number, as "0 MB" does for "{n} MB" (`ambiguous_trace`).
+  - Between rungs, a trace counts as more than zero, and less than any amount above zero. So "<1 min" can't be followed by "0 h", nor "999 B" by "<0.1 MB". All traces count as equal, whatever their steps, so nothing stops "<1 min" from being followed by "<0.01 h", which says less.
   - A phrase with no number counts as the amount that its rung would have shown. So for "just now" to last until "1 minute" at 90 seconds, give both rungs `divisor: 60, rounding: :down`.
 - **`ladder.label(quantity)`** returns a `Label` for any Int. A negative quantity is labeled as its magnitude, with a minus sign unless that's the label of 0.
   - `text` is what to show. To word it yourself, as for another locale, use `rung`, `is_negative`, `digits` (12 for 1.2) and `is_trace`.
@@ -71,8 +72,8 @@ These hold for every accepted table and every Int (rules.stet).
 - Its number is the quantity, divided and rounded as its rung says. For a quantity that spilled over, it's the threshold that is divided and rounded.
 - Its text is the rung's phrase, or its singular for exactly one, with the sign and that number, to the rung's precision, in place of `{n}`. With no `{n}`, it's the phrase after any minus sign.
 - It's a trace just if its rung has a trace wording, and its number is zero though its quantity isn't. Its text is then any minus sign, followed by that wording with the smallest step. So a negative trace reads as the positive one after a minus sign. On such a rung, only 0 has the text of the phrase with a zero at that precision, and on any other rung nothing is a trace.
-- A larger quantity never shows a smaller amount, and never goes back to an earlier rung. Below 0, the rungs run in reverse. A phrase with no number is only compared by its rung.
-- On one rung, a trace comes between 0 and the smallest step. Between rungs it counts as zero, so nothing stops "<1 min" from being followed by "0 h", on a rung with no trace wording.
+- A larger quantity never shows a smaller amount, and never goes back to an earlier rung. Below 0, the rungs run in reverse. A phrase with no number counts as the amount that its rung would have shown.
+- On one rung, a trace comes between 0 and the smallest step. Between rungs, it comes between zero and every other amount, and all traces of one sign count as equal.
 - Its range holds exactly the quantities with the same rung and text, which are also those with the same rung, sign, digits and `is_trace`. So an accepted singular or trace wording is never the text of another label on its rung.
 - `next_change()` and `previous_change()` are the quantities just outside that range, and none only at the ends of Int.
 
@@ -87,7 +88,7 @@ These hold for every accepted table and every Int (rules.stet).
 - `is_distinct` is true just if different quantities all have different texts. It is true if any offer keeps them apart.
 
 **A table**
-- If it's refused, the rung that's named really has that flaw. For `never_used` and `steps_backward`, a trace counts as zero, and a phrase with no number as the amount that its rung would have shown.
+- If it's refused, the rung that's named really has that flaw. For `steps_backward`, a trace counts as just above zero. For that and `never_used`, a phrase with no number counts as the amount that its rung would have shown.
 - If a singular or a trace wording is refused for reading like the phrase with a number, it does match the phrase's words around `{n}`. That it has a number between them is only tested.
 - It's always refused if a wording has `{n}` twice, if a phrase with no number has a trace wording, or if a precision or places are out of range. The places are only blamed if that rung's precision is in range.
 - No table or quantity makes the package panic or overflow.

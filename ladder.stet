@@ -68,7 +68,8 @@ pub fn Ladder.new(rungs: [Rung]) -> Ladder fails InvalidRung {
       fail InvalidRung { position, flaw: :never_used }
     }
 
-    if spans.last() is some(before) and next.amount(next.first) < before.amount(before.last) {
+    if spans.last() is some(before)
+        and next.shown_size(next.first) < before.shown_size(before.last) {
       proof lower_start_steps_backward(before, next)
       fail InvalidRung { position, flaw: :steps_backward }
     }
@@ -197,11 +198,12 @@ spec fn is_chain(spans: [Span]) -> Bool {
   }
 }
 
-// Both the magnitudes and the amounts shown for them rise from any span to any later one.
+// Both the magnitudes and the sizes shown for them rise from any span to any later one.
 spec fn is_rising(spans: [Span]) -> Bool {
   every i, later in spans {
     every j in 0..i {
-      spans[j].last < later.first and spans[j].amount(spans[j].last) <= later.amount(later.first)
+      spans[j].last < later.first
+        and spans[j].shown_size(spans[j].last) <= later.shown_size(later.first)
     }
   }
 }

@@ -125,6 +125,11 @@ pub proof fn larger_never_looks_smaller(ladder: Ladder, smaller: Int, larger: In
 
   claim apparent_size(low, rungs[low.rung], smaller)
     <= apparent_size(high, rungs[high.rung], larger)
+
+  label_has_its_shown_size(ladder, smaller)
+  label_has_its_shown_size(ladder, larger)
+  amounts_rise(ladder, magnitude_of(smaller), magnitude_of(larger))
+  amounts_rise(ladder, magnitude_of(larger), magnitude_of(smaller))
 }
 
 // A range holds the quantities with the same rung, sign, digits and `is_trace`, and these are the
@@ -548,8 +553,16 @@ spec fn steps_backward(before: Rung, row: Rung) -> Bool {
     and row.has_valid_numbers()
     and any quantity in before.threshold..row.threshold {
       not gets_to(row.threshold, before, quantity)
-        and before.amount(before.rounded(quantity)) > row.amount(row.rounded(row.threshold))
+        and size_on(before, quantity) > size_on(row, row.threshold)
     }
+}
+
+// A trace counts as more than zero, and less than any other amount.
+spec fn size_on(row: Rung, magnitude: Int) -> Int {
+  require row.has_valid_numbers()
+
+  digits = row.rounded(magnitude)
+  if row.trace is not none and magnitude != 0 and digits == 0 { 1 } else { 2 * row.amount(digits) }
 }
 
 // Whether some rung has a number, or is the one that all of the quantities belong on.
@@ -722,14 +735,42 @@ proof fn amounts_rise(ladder: Ladder, low: Magnitude, high: Magnitude) {
   spec higher = ladder.spans[ladder.position_of(high)]
 
   claim if low <= high {
-    lower.position <= higher.position and 0 <= lower.amount(low) <= higher.amount(high)
+    lower.position <= higher.position
+      and 0 <= lower.amount(low) <= higher.amount(high)
+      and 0 <= lower.shown_size(low) <= higher.shown_size(high)
   }
 
   if low <= high {
-    round_keeps_order(lower.grid, max(low, lower.threshold), max(high, lower.threshold))
-    round_keeps_order(lower.grid, max(low, lower.threshold), lower.last)
-    round_keeps_order(higher.grid, higher.threshold, max(high, higher.threshold))
+    sizes_rise(lower, low, min(high, lower.last))
+    sizes_rise(higher, higher.first, high)
   }
+}
+
+proof fn sizes_rise(own: Span, low: Magnitude, high: Magnitude) {
+  require own.is_valid() and low <= high
+  claim 0 <= own.shown_size(low) <= own.shown_size(high)
+
+  round_keeps_order(own.grid, own.counted(low), own.counted(high))
+}
+
+proof fn shown_size_as_specified(own: Span, magnitude: Magnitude) {
+  require own.is_valid()
+  claim own.shown_size(magnitude) == size_on(own.rung, own.counted(magnitude))
+
+  grid_rounds_as_specified(own.rung, own.counted(magnitude))
+}
+
+proof fn label_has_its_shown_size(ladder: Ladder, quantity: Int) {
+  spec label = ladder.label(quantity)
+  spec own = ladder.spans[ladder.position_of(magnitude_of(quantity))]
+  spec size = own.shown_size(magnitude_of(quantity))
+
+  claim apparent_size(label, ladder.rungs()[label.rung], quantity)
+    == if quantity < 0 { -size } else { size }
+
+  prove own.gives(quantity, label) and ladder.rungs()[label.rung] == own.rung
+  prove own.counted(magnitude_of(quantity)) == max(absolute(quantity), own.rung.threshold)
+  grid_rounds_as_specified(own.rung, own.counted(magnitude_of(quantity)))
 }
 
 proof fn amount_below(row: Rung, digits: Int, threshold: Int) {
@@ -884,15 +925,13 @@ proof fn zero_text_is_for_zero(own: Span, quantity: Int, label: Label) {
 proof fn keeps_rising(spans: [Span], next: Span) {
   require is_rising(spans) and every own in spans { own.is_valid() }
   require if spans.last() is some(before) {
-    before.last < next.first and before.amount(before.last) <= next.amount(next.first)
+    before.last < next.first and before.shown_size(before.last) <= next.shown_size(next.first)
   }
 
   claim is_rising(spans + [next])
 
-  // Amounts rise within the last span too, so a span that's above it is above them all.
-  if spans.last() is some(before) {
-    round_keeps_order(before.grid, before.threshold, before.last)
-  }
+  // Sizes rise within the last span too, so a span that's above it is above them all.
+  if spans.last() is some(before) { sizes_rise(before, before.first, before.last) }
 }
 
 proof fn empty_span_is_never_used(rungs: [Rung], at: Size) {
@@ -910,14 +949,13 @@ proof fn lower_start_steps_backward(before: Span, next: Span) {
     and next.threshold == next.rung.threshold
     and next.first == next.spill_point
   require before.last + 1 == before.grid.spill_point(next.threshold)
-  require next.amount(next.first) < before.amount(before.last)
+  require next.shown_size(next.first) < before.shown_size(before.last)
   claim steps_backward(before.rung, next.rung)
 
   grid_rounds_as_specified(before.rung, before.last)
-  grid_rounds_as_specified(next.rung, next.threshold)
   spills_from_spill_point(before.grid, next.threshold, before.last)
-  prove before.amount(before.last) == before.rung.amount(before.rung.rounded(before.last))
-  prove next.amount(next.first) == next.rung.amount(next.rung.rounded(next.threshold))
+  shown_size_as_specified(before, before.last)
+  shown_size_as_specified(next, next.first)
   one_quantity_steps_backward(before.rung, next.rung, before.last)
 }
 
@@ -925,6 +963,6 @@ proof fn one_quantity_steps_backward(before: Rung, row: Rung, quantity: Int) {
   require before.has_valid_numbers() and row.has_valid_numbers()
   require before.threshold <= quantity < row.threshold
     and not gets_to(row.threshold, before, quantity)
-  require before.amount(before.rounded(quantity)) > row.amount(row.rounded(row.threshold))
+  require size_on(before, quantity) > size_on(row, row.threshold)
   claim steps_backward(before, row)
 }

@@ -58,6 +58,12 @@ pub fn Span.mark(self, magnitude: Magnitude) -> i128 { @grid.round(@counted(magn
 // Returns the amount that a magnitude is shown as, in ticks.
 pub fn Span.amount(self, magnitude: Magnitude) -> i128 { @mark(magnitude) * @grid.step }
 
+// Orders the labels of all rungs. A trace comes above zero and below any other amount, whatever its
+// step.
+pub fn Span.shown_size(self, magnitude: Magnitude) -> i128 {
+  if magnitude > 0 and @has_traces_at(@mark(magnitude)) { 1 } else { 2 * @amount(magnitude) }
+}
+
 pub fn Span.label(self, quantity: Int) -> Label {
   proved require @is_valid() and @holds(quantity)
   claim @gives(quantity, result)
