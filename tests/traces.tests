@@ -196,7 +196,50 @@ test "a zero may follow a rung that never shows a trace" {
 }
 
 test "a trace can't follow an amount above zero" {
-  megabytes = Rung { threshold: 1000, divisor: 1_000_000, precision: 1, phrase: `{n} MB` }
-  rungs = [Rung { threshold: 0, phrase: `{n} B` }, Rung { ..megabytes, trace: `<{n} MB` }]
+  large = Rung { threshold: 1000, divisor: 1_000_000, precision: 1, phrase: `{n} MB` }
+  rungs = [Rung { threshold: 0, phrase: `{n} B` }, Rung { ..large, trace: `<{n} MB` }]
   expect Ladder.new(rungs) fails backward
+}
+
+const megabytes = Rung {
+  threshold: 0,
+  divisor: 1_000_000,
+  precision: 1,
+  fewest_places: 0,
+  most_places: 2,
+  phrase: `{n} MB`,
+}
+
+test "a trace wording can't write out its step if a column may drop places" {
+  _ = Ladder.new([Rung { ..megabytes, trace: each("<0.1 MB", "0.0MB") }]) catch refusal {
+    expect refusal.position == 0 and refusal.flaw.name == "digit_in_trace"
+    expect "{refusal}"
+      == `rung 0: a column may drop its places, so its trace wording must use {n} for its number`
+    return
+  }
+
+  panic("a step that's written out was accepted")
+}
+
+test "such a wording keeps any other flaw that it has" {
+  expect Ladder.new([Rung { ..megabytes, trace: "0.0 MB" }]) fails ambiguous
+  expect Ladder.new([Rung { ..megabytes, singular: "1.00MB", trace: "1.00MB" }]) fails ambiguous
+  expect Ladder.new([Rung { ..megabytes, phrase: "small", trace: "<0.1 MB" }]) fails InvalidRung {
+    position: 0,
+    flaw: :trace_without_number,
+  }
+}
+
+test "a wording with a slot for its step, or with no digit, may lose places" {
+  (trace, text) = each((`<{n} MB`, "<1 MB"), ("a trace", "a trace"), ("<½ MB", "<½ MB"))
+  ladder = Ladder.new([Rung { ..megabytes, trace }])
+  expect texts(ladder.column_within([400_000, 32_100_000], 2)) == [text, "32 MB"]
+}
+
+test "a wording may have a digit if it keeps its places, or also has a slot" {
+  fixed = Rung { ..megabytes, fewest_places: each(some(1), none), trace: "<0.1 MB" }
+  expect Ladder.new([fixed]).label(4000).text == "<0.1 MB"
+
+  areas = Rung { ..megabytes, phrase: `{n} m2`, trace: `<{n} m2` }
+  expect Ladder.new([areas]).label(4000).text == "<0.1 m2"
 }
