@@ -323,6 +323,28 @@ pub proof fn negative_trace_mirrors_the_positive_in_a_column(
   prove whole.gives(quantities[i], low) and whole.gives(quantities[j], high)
 }
 
+// With fewer places, larger quantities become traces, so a bound that was written for the rung's
+// own precision would be false. A trace that's shown there has its step filled in, or has no digit.
+pub proof fn coarser_trace_has_no_stale_step(
+  ladder: Ladder,
+  quantities: [Int],
+  limit: Int?,
+  at: Size,
+) {
+  require at < quantities.size and (column_of(ladder, quantities, limit) succeeds)
+
+  spec laid_out = column_of(ladder, quantities, limit)
+  spec label = laid_out.labels[at]
+  spec row = ladder.rungs()[laid_out.rung]
+
+  claim if label.is_trace and laid_out.precision < row.precision {
+    row.trace is some(trace)
+      and (trace.contains(`{n}`) or every byte in label.text.bytes { not ('0' <= byte <= '9') })
+  }
+
+  prove span_of(ladder, laid_out).gives(quantities[at], label)
+}
+
 // At its own precision, a rung shows the same number for a quantity by itself and in a column.
 pub proof fn column_agrees_with_label(ladder: Ladder, quantities: [Int], limit: Int?, at: Size) {
   require at < quantities.size and (column_of(ladder, quantities, limit) succeeds)

@@ -221,7 +221,22 @@ test "a trace wording can't write out its step if a column may drop places" {
   panic("a step that's written out was accepted")
 }
 
-test "such a wording keeps any other flaw that it has" {
+test "whatever bound is accepted at a rung's own precision, no column shows it for more" {
+  (precision, bound, bytes) = each((0, "1", 1_000_000), (1, "0.1", 100_000), (2, "0.01", 10_000))
+  fewest_places = each(0..=2)
+  row = Rung { ..megabytes, precision, fewest_places, rounding: :down, trace: "<{bound} MB" }
+  ladder = Ladder.new([row]) catch _ {
+    expect fewest_places != precision
+    return
+  }
+
+  for limit in 0..=5 {
+    column = ladder.column_within([bytes, 32_100_000], limit) catch _ { continue }
+    expect not column.labels[0].is_trace
+  }
+}
+
+test "a wording with a digit keeps any other flaw that it has" {
   expect Ladder.new([Rung { ..megabytes, trace: "0.0 MB" }]) fails ambiguous
   expect Ladder.new([Rung { ..megabytes, singular: "1.00MB", trace: "1.00MB" }]) fails ambiguous
   expect Ladder.new([Rung { ..megabytes, phrase: "small", trace: "<0.1 MB" }]) fails InvalidRung {
