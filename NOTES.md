@@ -27,6 +27,7 @@ None.
 - On such a rung, 0, the positive traces and the negative traces are three labels with a range each, so a column counts them as kept apart.
 - Between rungs, a trace counts as more than zero, and less than any amount above zero. All traces count as equal, whatever their steps.
 - A trace wording is refused if it has `{n}` twice, or if the phrase has no number. So is one that, with or without a minus sign in front and at any precision that the rung allows, reads like the phrase with a number or has the singular's text. A number here is any decimal or float, even 1.
+- A rung whose fewest places are below its precision is refused if its trace wording has a digit from 0 to 9 but no `{n}`. That's `digit_in_trace`, and any other flaw in its wording comes first. Like those, it's found before any fault in a later rung, and before `never_used` or `steps_backward`.
 - In a column, each rung offers every precision that fits, from its own up to its most. Only if its own doesn't fit does it also offer the greatest lower one that does, down to its fewest. The column takes the offer with the most different labels, and among equals the usual rung, and on it the fewest places.
 - At any precision but the rung's own, a column simply divides and rounds every quantity, so nothing spills.
 - A limit counts all the digits of a cell's number, so "-0.25M" has three. A singular counts as the number that it stands for, a trace as the zero that it replaces, and a phrase with no number has none. Any integer is a valid limit, and it doesn't narrow a range.

@@ -48,6 +48,7 @@ demo/main.stet also shows relative times, and file sizes where a small one reads
 - **`Ladder.new(rungs)`** checks the table. It fails with an `InvalidRung`, which says which rung and why, if a rung is malformed or could never be used, or if a larger quantity would look smaller, as when "99 days" is followed by "3 months".
   - Unless 0 ≤ `fewest_places` ≤ `precision` ≤ `most_places` ≤ 18, the flaw is `places_out_of_range`, or `precision_out_of_range` if the precision itself isn't from 0 to 18. A singular has to be clear at every precision in that range, so "1 km" will do where "1.0 km" won't. Otherwise the places have no effect on single labels, or on a phrase with no number.
   - A trace wording is refused if it has `{n}` twice (`repeated_number`), if the phrase has no number (`trace_without_number`), or if at any of those precisions, with or without a minus sign in front, it reads like the singular or like the phrase with a number, as "0 MB" does for "{n} MB" (`ambiguous_trace`).
+  - Failing those, it's refused if `fewest_places` is below `precision`, and it has a digit from 0 to 9 but no `{n}` (`digit_in_trace`). A column with no decimal place would show 0.4 MB as "<0.1 MB", so write `<{n} MB`. A step that's spelled in words, as in "under a tenth", isn't caught.
   - Between rungs, a trace counts as more than zero, and less than any amount above zero. So "<1 min" can't be followed by "0 h", nor "999 B" by "<0.1 MB". All traces count as equal, whatever their steps, so nothing stops "<1 min" from being followed by "<0.01 h", which says less.
   - A phrase with no number counts as the amount that its rung would have shown. So for "just now" to last until "1 minute" at 90 seconds, give both rungs `divisor: 60, rounding: :down`.
 - **`ladder.label(quantity)`** returns a `Label` for any Int. A negative quantity is labeled as its magnitude, with a minus sign unless that's the label of 0.
@@ -83,6 +84,7 @@ These hold for every accepted table and every Int (rules.stet).
 - It uses one rung and one precision, which are on offer. A phrase with no number is only given to quantities that would get it anyway.
 - At the rung's own precision, a quantity that belongs on that rung shows the number that it has by itself. Any other number is the quantity, divided and rounded to the column's precision as that rung says.
 - Each text is made from its number as a single label's is, with the same rules for traces and zero. A larger quantity never shows as a smaller one.
+- With fewer places than its rung's own, a trace has its step in place of `{n}`, or else has no digit.
 - No other offer gives more different labels. Among equals, it takes the largest magnitude's own rung, or else the nearest below, or else the nearest above, and on it the fewest places.
 - Each label's range holds exactly the quantities that the column's rung and precision give that label, whether or not they're in the column or fit the limit. It doesn't say when the column would choose another rung or precision, which can happen while every quantity stays in its range.
 - `is_distinct` is true just if different quantities all have different texts. It is true if any offer keeps them apart.
@@ -90,7 +92,7 @@ These hold for every accepted table and every Int (rules.stet).
 **A table**
 - If it's refused, the rung that's named really has that flaw. For `steps_backward`, a trace counts as just above zero. For that and `never_used`, a phrase with no number counts as the amount that its rung would have shown.
 - If a singular or a trace wording is refused for reading like the phrase with a number, it does match the phrase's words around `{n}`. That it has a number between them is only tested.
-- It's always refused if a wording has `{n}` twice, if a phrase with no number has a trace wording, or if a precision or places are out of range. The places are only blamed if that rung's precision is in range.
+- It's always refused if a wording has `{n}` twice, if a phrase with no number has a trace wording, if a trace wording has a digit but no `{n}` on a rung that may drop places, or if a precision or places are out of range. The places are only blamed if that rung's precision is in range.
 - No table or quantity makes the package panic or overflow.
 
 **Where the proofs stop.** They're about calls that return, so they assume that memory doesn't run out, as it could while a label's text is built, and they say nothing of time. They rely on the claims of Stet's standard library, as for printing an integer. Amounts go by the divisors, so nothing checks that your phrases name the right units, or that a trace wording doesn't say "nothing" in other words. No rule is left to a check at run time, other than those that `Ladder.new` makes of your table.

@@ -37,7 +37,9 @@ InvalidRung is Shown {
 pub type Ladder { spans: List<Span> } where spans.size > 0
   claim @spans[@spans.size - 1].last == max_magnitude
   claim is_chain(@spans) and is_rising(@spans)
-  claim every own in @spans { own.rung.has_usable_places() }
+  claim every own in @spans {
+    own.rung.has_usable_places() and not own.rung.has_flaw(:digit_in_trace)
+  }
 
 // The thresholds must rise from 0. Fails if a rung is malformed or could never be used, or if the
 // table would show a larger quantity as a smaller one.
@@ -49,6 +51,7 @@ pub fn Ladder.new(rungs: [Rung]) -> Ladder fails InvalidRung {
         and not row.has_flaw(:precision_out_of_range)
         and not row.has_flaw(:places_out_of_range)
         and not row.has_flaw(:trace_without_number)
+        and not row.has_flaw(:digit_in_trace)
     }
   }
 
@@ -134,6 +137,7 @@ fn check_rungs(rungs: [Rung]) fails InvalidRung {
       row.has_usable_places()
         and not row.has_flaw(:repeated_number)
         and not row.has_flaw(:trace_without_number)
+        and not row.has_flaw(:digit_in_trace)
     }
   }
 

@@ -41,6 +41,7 @@ pub table Flaw            | explanation: Str {
   places_out_of_range     | "it must have 0 <= fewest places <= precision <= most places <= 18"
   trace_without_number    | `it has a trace wording, but its phrase has no {n}`
   ambiguous_trace         | "its trace wording reads like its singular, or its phrase with a number"
+  digit_in_trace          | `a column may drop its places, so its trace wording must use {n}`
 }
 
 // Returns what's wrong with this rung by itself, if anything.
@@ -48,7 +49,9 @@ internal fn Rung.flaw(self) -> Flaw? {
   claim if result is none { @is_in_range() }
   claim if result is none { @has_usable_places() }
   claim if result is none {
-    not @has_flaw(:repeated_number) and not @has_flaw(:trace_without_number)
+    not @has_flaw(:repeated_number)
+      and not @has_flaw(:trace_without_number)
+      and not @has_flaw(:digit_in_trace)
   }
 
   claim if result is some(flaw) { @has_flaw(flaw) }
@@ -89,6 +92,7 @@ fn Rung.trace_flaw(self) -> Flaw? {
   claim if result is some(flaw) { @has_flaw(flaw) }
   claim if result is none {
     (if @trace is some(trace) { trace.count(slot) <= 1 and @shows_number() })
+      and not @has_flaw(:digit_in_trace)
       and every precision in @fewest()..=@most() { @with_precision(precision).has_clear_trace() }
   }
 
@@ -101,6 +105,10 @@ fn Rung.trace_flaw(self) -> Flaw? {
       return :ambiguous_trace
     }
   }
+
+  // With no decimal place, 0.4 MB is a trace, and "<0.1 MB" would be false of it.
+  has_own_number = not trace.contains(slot) and trace.bytes.any(byte => byte.is_digit())
+  if @fewest() < @precision and has_own_number { return :digit_in_trace }
 
   none
 }
@@ -263,6 +271,11 @@ pub spec fn Rung.has_flaw(self, flaw: Flaw) -> Bool {
       @with_precision(precision).trace_resembles_a_number(false)
         or @with_precision(precision).trace_resembles_a_number(true)
     }
+    :digit_in_trace => @fewest_places is some(fewest)
+      and fewest < @precision
+      and @trace is some(trace)
+      and not trace.contains(`{n}`)
+      and any byte in trace.bytes { '0' <= byte <= '9' }
     :not_from_zero | :out_of_order | :never_used | :steps_backward => false
   }
 }

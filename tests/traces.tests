@@ -212,9 +212,8 @@ const megabytes = Rung {
 
 test "a trace wording can't write out its step if a column may drop places" {
   _ = Ladder.new([Rung { ..megabytes, trace: each("<0.1 MB", "0.0MB") }]) catch refusal {
-    expect refusal.position == 0 and refusal.flaw.name == "digit_in_trace"
-    expect "{refusal}"
-      == `rung 0: a column may drop its places, so its trace wording must use {n} for its number`
+    expect refusal == InvalidRung { position: 0, flaw: :digit_in_trace }
+    expect "{refusal}" == `rung 0: a column may drop its places, so its trace wording must use {n}`
     return
   }
 
