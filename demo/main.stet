@@ -41,13 +41,17 @@ fn show_redraws() {
   }
 }
 
-fn show_columns() {
+fn file_sizes() -> Ladder {
   unit = Rung { threshold: 0, precision: 1, fewest_places: 0, most_places: 2, phrase: "" }
-  sizes = Ladder.new([
+  Ladder.new([
     Rung { threshold: 0, phrase: `{n} B` },
     Rung { ..unit, threshold: 1 << 10, divisor: 1 << 10, phrase: `{n} KiB` },
     Rung { ..unit, threshold: 1 << 20, divisor: 1 << 20, phrase: `{n} MiB`, trace: `<{n} MiB` },
   ])
+}
+
+fn show_columns() {
+  sizes = file_sizes()
 
   Console.print("Columns of file sizes")
   for largest in [7_300_000, 2_110_000, 2_100_200] {

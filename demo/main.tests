@@ -15,3 +15,8 @@ test "the demo shows a spill, a redraw, and columns with places, limits and a tr
   expect lines.has("2 digits: nothing fits in fewer than 3")
   expect lines.has("[0, 4000, 32100000] is 0.0 MiB, <0.1 MiB, 30.6 MiB")
 }
+
+test "a small file beside a larger one doesn't look empty, but an empty one does" {
+  expect cells(file_sizes().column([40, 400_000])) == "<0.1 KiB, 390.6 KiB"
+  expect cells(file_sizes().column([0, 400_000])) == "0.0 KiB, 390.6 KiB"
+}
