@@ -20,3 +20,20 @@ test "a small file beside a larger one doesn't look empty, but an empty one does
   expect cells(file_sizes().column([40, 400_000])) == "<0.1 KiB, 390.6 KiB"
   expect cells(file_sizes().column([0, 400_000])) == "0.0 KiB, 390.6 KiB"
 }
+
+// Sizes are spread over every order of magnitude, so that each rung gets used.
+type Shift = Int where 0 <= it <= 40
+
+test "only an empty file reads as zero, in any column" (files: List<(u8, Shift)>, limit: u8) {
+  sizes = file_sizes()
+  bytes = files.map(((leading, shift)) => Int(leading) << shift)
+  narrow = sizes.column_within(bytes, limit % 16) catch NothingFits { least_limit } {
+    sizes.column_within(bytes, least_limit)
+  }
+
+  for labels in [bytes.map(size => sizes.label(size)), sizes.column(bytes).labels, narrow.labels] {
+    for at, label in labels {
+      expect (label.text.cut(' ').0.to_float() == 0.0) == (bytes[at] == 0)
+    }
+  }
+}
