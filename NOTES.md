@@ -40,4 +40,5 @@ None.
 - Two rungs may give the same text. Each has its own range.
 - In a column, a quantity that's too small to spill into the rung is simply rounded, so it may show as "0.0 million", or as a trace.
 - An empty column never fails, whatever the limit. It uses the first rung at its own precision, and is distinct.
+- On the demo's ladder of file sizes, only an empty file reads as zero, in any column.
 - A caller who lists every flaw, or every field of a record, may have to allow for a new one in any later version.

@@ -29,7 +29,7 @@ fn main() {
 }
 ```
 
-demo/main.stet also shows relative times, and file sizes where a small one reads "<0.1 MiB" and not "0.0 MiB".
+demo/main.stet also shows relative times, and file sizes where only an empty file reads as zero: a small one is "<0.1 KiB" and not "0.0 KiB".
 
 ## A rung
 | Field | Default | Meaning |

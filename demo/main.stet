@@ -41,11 +41,12 @@ fn show_redraws() {
   }
 }
 
+// A column can put any file on any rung, so each rung that rounds needs a trace wording.
 fn file_sizes() -> Ladder {
   unit = Rung { threshold: 0, precision: 1, fewest_places: 0, most_places: 2, phrase: "" }
   Ladder.new([
     Rung { threshold: 0, phrase: `{n} B` },
-    Rung { ..unit, threshold: 1 << 10, divisor: 1 << 10, phrase: `{n} KiB` },
+    Rung { ..unit, threshold: 1 << 10, divisor: 1 << 10, phrase: `{n} KiB`, trace: `<{n} KiB` },
     Rung { ..unit, threshold: 1 << 20, divisor: 1 << 20, phrase: `{n} MiB`, trace: `<{n} MiB` },
   ])
 }
