@@ -98,6 +98,8 @@ These hold for every accepted table and every Int (rules.stet).
 **Where the proofs stop.** They're about calls that return, so they assume that memory doesn't run out, as it could while a label's text is built, and they say nothing of time. They rely on the claims of Stet's standard library, as for printing an integer. Amounts go by the divisors, so nothing checks that your phrases name the right units, or that a trace wording doesn't say "nothing" in other words. No rule is left to a check at run time, other than those that `Ladder.new` makes of your table.
 
 ## What's only tested
+- That a trace wording with a digit keeps any older flaw that it has, in place of `digit_in_trace`.
+- That only an empty file reads as zero on the demo's ladder of file sizes.
 - That a program which imports and calls the package can be released with an empty cache, even if it begins with `must not panic`. test/readme_caller.sh and test/strict_caller.sh each release one, and slow/callers.sh also tries `release --fresh` and `prove --thorough`.
 - That the earliest rung is the one named, if several are never used or step backward.
 - That a singular or a trace wording is refused if it has a number that no label would spell that way, such as "+7 days", or "0 km" at a precision of 1.

@@ -134,6 +134,7 @@ fn choose(spans: [Span], usual: Size, sorted: [Int], limit: Limit?) -> Choice? {
 
   var best: Choice? = none
   for attempt in 0..spans.size {
+    // This stands alone so that it's short enough to prove lay_out's index in a caller's build.
     invariant if best is some(choice) { choice.position < spans.size }
     invariant if best is some(choice) {
       describes(choice, spans[choice.position], sorted, limit)

@@ -541,8 +541,6 @@ pub proof fn distinct_column_has_no_twins(
   claim not (laid_out.is_distinct and laid_out.labels[i].text == laid_out.labels[j].text)
 
   whole = span_of(ladder, laid_out)
-  prove whole.gives(quantities[i], laid_out.labels[i])
-    and whole.gives(quantities[j], laid_out.labels[j])
   text_tells_apart(whole, quantities[i], laid_out.labels[i], quantities[j], laid_out.labels[j])
 }
 
@@ -771,8 +769,6 @@ proof fn amounts_rise(ladder: Ladder, low: Magnitude, high: Magnitude) {
 proof fn sizes_rise(own: Span, low: Magnitude, high: Magnitude) {
   require own.is_valid() and low <= high
   claim 0 <= own.shown_size(low) <= own.shown_size(high)
-
-  round_keeps_order(own.grid, own.counted(low), own.counted(high))
 }
 
 proof fn shown_size_as_specified(own: Span, magnitude: Magnitude) {
@@ -974,7 +970,6 @@ proof fn lower_start_steps_backward(before: Span, next: Span) {
   require next.shown_size(next.first) < before.shown_size(before.last)
   claim steps_backward(before.rung, next.rung)
 
-  grid_rounds_as_specified(before.rung, before.last)
   spills_from_spill_point(before.grid, next.threshold, before.last)
   shown_size_as_specified(before, before.last)
   shown_size_as_specified(next, next.first)

@@ -203,6 +203,4 @@ pub spec fn Label.is_same_as(self, other: Label) -> Bool {
 pub proof fn alike_in_between(own: Span, low: Int, middle: Int, high: Int) {
   require own.is_valid()
   claim if low <= middle <= high and own.is_alike(low, high) { own.is_alike(middle, high) }
-
-  if own.is_alike(low, high) { prove own.range(high).0 <= low }
 }
