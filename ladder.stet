@@ -6,7 +6,8 @@ pub module
 part rules
 
 // A caller with this line can't use claims to prove our guards, so each one has to follow from a
-// `where`, a `require` or a short claim, or from being inlined. test/strict_caller.sh checks that.
+// `where`, a `require` or a short claim, or from being inlined. A `proved require` doesn't count,
+// so some conditions are written both ways. test/strict_caller.sh checks this.
 must not panic
 
 import ./column
@@ -35,7 +36,7 @@ InvalidRung is Shown {
 
 // A table of rungs that has been checked. Its spans are in order, and cover every magnitude.
 pub type Ladder { spans: List<Span> } where spans.size > 0
-  claim @spans[@spans.size - 1].last == max_magnitude
+  claim @spans.size > 0 and @spans[@spans.size - 1].last == max_magnitude
   claim is_chain(@spans) and is_rising(@spans)
   claim every own in @spans {
     own.rung.has_usable_places() and not own.rung.has_flaw(:digit_in_trace)
