@@ -107,7 +107,7 @@ fn Rung.trace_flaw(self) -> Flaw? {
   }
 
   // With no decimal place, 0.4 MB is a trace, and "<0.1 MB" would be false of it.
-  has_own_number = not trace.contains(slot) and trace.bytes.any(byte => byte.is_digit())
+  has_own_number = trace.bytes.any(byte => byte.is_digit()) and not trace.contains(slot)
   if @fewest() < @precision and has_own_number { return :digit_in_trace }
 
   none

@@ -61,7 +61,8 @@ pub fn Span.amount(self, magnitude: Magnitude) -> i128 { @mark(magnitude) * @gri
 // Orders the labels of all rungs. A trace comes above zero and below any other amount, whatever its
 // step.
 pub fn Span.shown_size(self, magnitude: Magnitude) -> i128 {
-  if magnitude > 0 and @has_traces_at(@mark(magnitude)) { 1 } else { 2 * @amount(magnitude) }
+  amount = @amount(magnitude)
+  if amount == 0 and magnitude > 0 and @rung.trace is not none { 1 } else { 2 * amount }
 }
 
 pub fn Span.label(self, quantity: Int) -> Label {
