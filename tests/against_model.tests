@@ -1,4 +1,5 @@
 import ladder { Column, Label, Ladder, NoSharedRung, NothingFits, Rounding, Rung }
+import ./helpers { range, texts }
 import ./model { HugeRow, Offer, Reading, SmallRow }
 
 // In generated tables, only a trace wording has the word "trace".
@@ -34,8 +35,8 @@ fn check_table(rungs: [Rung], reach: Int) {
   for quantity in -reach..=reach {
     check_label(rungs, ladder, quantity)
     label = ladder.label(quantity)
-    range = (label.first, label.last)
-    expect ranges.get_or_insert(Reading { rung: label.rung, text: label.text }, range) == range
+    reading = Reading { rung: label.rung, text: label.text }
+    expect ranges.get_or_insert(reading, range(label)) == range(label)
   }
 }
 
@@ -176,10 +177,10 @@ fn check_limits(rungs: [Rung], ladder: Ladder, quantities: [Int]) {
 }
 
 fn check_cells(rungs: [Rung], quantities: [Int], column: Column, offer: Offer) {
-  texts = column.labels.map(label => label.text)
   expect column.rung == offer.rung and column.precision == offer.precision
-  expect texts == quantities.filter_map(quantity => model.column_text(rungs, offer, quantity))
-  expect column.is_distinct == (Set.of(texts).size == Set.of(quantities).size)
+  expect texts(column)
+    == quantities.filter_map(quantity => model.column_text(rungs, offer, quantity))
+  expect column.is_distinct == (Set.of(texts(column)).size == Set.of(quantities).size)
 
   for label in column.labels {
     expect label.rung == offer.rung

@@ -1,14 +1,11 @@
 import ladder { Ladder, NoSharedRung, Rung }
+import ./helpers { ranges, texts }
 import ./tables { ages, counts, day, hour, minute }
 
-fn texts(ladder: Ladder, quantities: [Int]) -> List<Text> {
-  ladder.column(quantities).labels.map(label => label.text)
-}
-
 test "a column uses the rung of its largest magnitude, and keeps its order" {
-  expect texts(counts(), [300_000, -2_500_000, 300_000])
+  expect texts(counts().column([300_000, -2_500_000, 300_000]))
     == ["0.3 million", "-2.5 million", "0.3 million"]
-  expect texts(counts(), [999_500]) == ["1.0 million"]
+  expect texts(counts().column([999_500])) == ["1.0 million"]
 }
 
 test "a column doesn't round a spilled value back down" {
@@ -17,29 +14,30 @@ test "a column doesn't round a spilled value back down" {
     Rung { threshold: hour, divisor: hour, rounding: :down, phrase: `{n} h` },
   ])
 
-  expect texts(times, [hour - 31]) == ["59 min"]
-  expect texts(times, [hour - 30]) == ["1 h"]
-  expect texts(times, [30 - hour, 2 * hour]) == ["-1 h", "2 h"]
+  expect texts(times.column([hour - 31])) == ["59 min"]
+  expect texts(times.column([hour - 30])) == ["1 h"]
+  expect texts(times.column([30 - hour, 2 * hour])) == ["-1 h", "2 h"]
 
-  ranges = times.column([hour - 31, hour - 30]).labels.map(label => (label.first, label.last))
-  expect ranges == [(31 - hour, hour - 31), (hour - 30, 2 * hour - 1)]
+  expect ranges(times.column([hour - 31, hour - 30]))
+    == [(31 - hour, hour - 31), (hour - 30, 2 * hour - 1)]
 }
 
 test "it steps down only as far as it must to keep values apart" {
-  expect texts(counts(), [1_200_000, 1_240_000]) == ["1200K", "1240K"]
-  expect texts(counts(), [1_200_000, 1_200_001]) == ["1200000", "1200001"]
+  expect texts(counts().column([1_200_000, 1_240_000])) == ["1200K", "1240K"]
+  expect texts(counts().column([1_200_000, 1_200_001])) == ["1200000", "1200001"]
   expect counts().column([1_200_000, 1_200_001]).is_distinct
 }
 
 test "it steps up if only a higher rung keeps them apart" {
-  expect texts(ages(), [10, 50]) == ["0 minutes ago", "a minute ago"]
+  expect texts(ages().column([10, 50])) == ["0 minutes ago", "a minute ago"]
 }
 
 test "if no rung keeps them all apart, it merges the fewest and says so" {
   quantities = [2 * hour, 2 * hour + 1, 2 * hour + 600]
-  expect texts(ages(), quantities) == ["120 minutes ago", "120 minutes ago", "130 minutes ago"]
+  expect texts(ages().column(quantities))
+    == ["120 minutes ago", "120 minutes ago", "130 minutes ago"]
   expect not ages().column(quantities).is_distinct
-  expect texts(ages(), [2 * hour, 2 * hour + 1]) == ["2 hours ago", "2 hours ago"]
+  expect texts(ages().column([2 * hour, 2 * hour + 1])) == ["2 hours ago", "2 hours ago"]
 }
 
 test "one merge fewer decides it, however many there are" {
@@ -55,8 +53,8 @@ test "one merge fewer decides it, however many there are" {
 }
 
 test "a phrase with no number is only used where it's true" {
-  expect texts(ages(), [5, 10]) == ["under a minute", "under a minute"]
-  expect texts(ages(), [3 * hour, 2 * day]) == ["3 hours ago", "48 hours ago"]
+  expect texts(ages().column([5, 10])) == ["under a minute", "under a minute"]
+  expect texts(ages().column([3 * hour, 2 * day])) == ["3 hours ago", "48 hours ago"]
 
   words = Ladder.new([Rung { threshold: 0, phrase: "few" }, Rung { threshold: 5, phrase: "many" }])
   expect words.column([1, 9]) fails NoSharedRung {}

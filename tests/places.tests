@@ -1,12 +1,7 @@
 // Columns that choose their decimal places, and fit a limit on their digits.
-import ladder { Column, Ladder, NoSharedRung, NothingFits, Rung }
+import ladder { Ladder, NoSharedRung, NothingFits, Rung }
+import ./helpers { ranges, texts }
 import ./tables { counts_with_places, durations_with_places, quintillions }
-
-fn texts(column: Column) -> List<Text> { column.labels.map(label => label.text) }
-
-fn ranges(column: Column) -> List<(Int, Int)> {
-  column.labels.map(label => (label.first, label.last))
-}
 
 test "a column adds a place before it changes its unit" {
   column = counts_with_places().column([1_240_000, 1_200_000])
@@ -54,7 +49,7 @@ test "a limit outranks keeping values apart, and doesn't narrow a range" {
 
   column = counts_with_places().column_within(close, 4)
   expect texts(column) == ["5.0B", "5.0B"] and column.precision == 1 and not column.is_distinct
-  expect ranges(column).all(range => range == (4_950_000_000, 5_049_999_999))
+  expect ranges(column).all(ends => ends == (4_950_000_000, 5_049_999_999))
 
   lowest = quintillions().column_within([Int.min_value(), Int.min_value() + 1], 18)
   expect texts(lowest) == ["-9", "-9"] and not lowest.is_distinct

@@ -1,12 +1,9 @@
 // Wording for a quantity that isn't 0, but whose number would be zero.
-import ladder { Column, InvalidRung, Label, Ladder, NothingFits, Rounding, Rung }
+import ladder { InvalidRung, Ladder, NothingFits, Rounding, Rung }
+import ./helpers { range, texts }
 import ./tables { sizes }
 
 const ambiguous = InvalidRung { position: 0, flaw: :ambiguous_trace }
-
-fn texts(column: Column) -> List<Text> { column.labels.map(label => label.text) }
-
-fn range(label: Label) -> (Int, Int) { (label.first, label.last) }
 
 fn distances(rounding: Rounding = :half_up) -> Ladder {
   row = Rung { threshold: 0, divisor: 1000, precision: 1, rounding, phrase: `{n} km` }
