@@ -1,6 +1,8 @@
+// Compares labels, ranges, columns and refusals with the slow model's.
 import ladder { Column, Label, Ladder, NoSharedRung, NothingFits, Rounding, Rung }
+import ./generated { HugeRow, SmallRow, huge_table, small_table }
 import ./helpers { range, texts }
-import ./model { HugeRow, Offer, Reading, SmallRow }
+import ./model { Offer, Reading }
 
 // In generated tables, only a trace wording has the word "trace".
 fn check_trace(label: Label) {
@@ -41,7 +43,7 @@ fn check_table(rungs: [Rung], reach: Int) {
 }
 
 test "small tables agree with the model on every quantity" (first: SmallRow, rest: List<SmallRow>) {
-  check_table(model.small_table(first, rest), 170)
+  check_table(small_table(first, rest), 170)
 }
 
 test "every pair of rounding modes agrees with the model at a boundary" {
@@ -101,7 +103,7 @@ test "any zero, trace or amount may meet any other just where the model allows i
 
 test "huge tables agree with the model" (first: HugeRow, rest: List<HugeRow>, quantity: Int) {
   // Few long tables are sound, so each shorter one is tried too.
-  all_rungs = model.huge_table([first] + rest)
+  all_rungs = huge_table([first] + rest)
   for size in 1..=all_rungs.size {
     rungs = all_rungs[..size]
     ladder = Ladder.new(rungs) catch refusal {
@@ -200,12 +202,12 @@ test "small columns agree with the model" (
   rest: List<SmallRow>,
   quantities: List<i8>,
 ) {
-  check_column(model.small_table(first, rest), quantities.map(quantity => Int(quantity)))
+  check_column(small_table(first, rest), quantities.map(quantity => Int(quantity)))
 }
 
 // Generated columns are short, so their rungs never merge more than a few quantities.
 test "crowded columns agree with the model" (first: SmallRow, rest: List<SmallRow>) {
-  check_column(model.small_table(first, rest), List.filled_by(200, i => i * 7 % 200 - 50))
+  check_column(small_table(first, rest), List.filled_by(200, i => i * 7 % 200 - 50))
 }
 
 test "huge columns agree with the model" (
@@ -214,6 +216,6 @@ test "huge columns agree with the model" (
   quantities: List<Int>,
 ) {
   set_time_limit(120s)
-  rungs = model.huge_table([first] + rest)
+  rungs = huge_table([first] + rest)
   for size in 1..=rungs.size { check_column(rungs[..size], quantities, most_with_limits: 8) }
 }

@@ -1,6 +1,7 @@
 // A singular that read like another number would give two quantities one text and two ranges.
 import ladder { InvalidRung, Ladder, Rung }
-import ./model { Places }
+import ./generated { Places }
+import ./model
 
 const ambiguous = InvalidRung { position: 0, flaw: :ambiguous_singular }
 
