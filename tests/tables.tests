@@ -77,3 +77,7 @@ pub fn sizes() -> Ladder {
 pub fn quintillions() -> Ladder {
   Ladder.new([Rung { threshold: 0, divisor: 10.pow(18), most_places: 18, phrase: `{n}` }])
 }
+
+pub fn few_or_many() -> Ladder {
+  Ladder.new([Rung { threshold: 0, phrase: "few" }, Rung { threshold: 5, phrase: "many" }])
+}
