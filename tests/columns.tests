@@ -1,9 +1,9 @@
-// The rung and precision that a column takes when it has no limit, and what its cells show.
+// The rung and precision that a column takes, and what its cells show.
 import ladder { Ladder, NoSharedRung, Rung }
-import ./helpers { ranges, texts }
+import ./helpers { range, ranges, texts }
 import ./tables {
   ages, counts, counts_with_places, day, durations_with_places, few_or_many, hour, minute,
-  quintillions,
+  quintillions, sizes,
 }
 
 test "a column uses the rung of its largest magnitude, and keeps its order" {
@@ -109,4 +109,23 @@ test "a label's range is for the column's rung" {
 test "an empty column uses the first rung" {
   column = counts().column([])
   expect column.rung == 0 and column.labels.is_empty() and column.is_distinct
+}
+
+test "a trace shows the smallest step at the column's precision" {
+  expect texts(sizes().column_within([4000, 3_300_000, 3_320_000], 3))
+    == ["<0.01 MB", "3.30 MB", "3.32 MB"]
+}
+
+test "the sign goes in front of a whole trace wording, so that it doesn't look like the smaller" {
+  column = sizes().column_within([-100_000, -4000, 0, 4000, 32_100_000], 3)
+  expect texts(column) == ["-0.1 MB", "-<0.1 MB", "0.0 MB", "<0.1 MB", "32.1 MB"]
+
+  cell = column.labels[1]
+  expect cell.is_trace and cell.is_negative and cell.digits == 0 and range(cell) == (-49_999, -1)
+}
+
+test "a column tells traces from 0 and by their signs, but not from each other" {
+  column = sizes().column([-4000, 0, 4000, 32_100_000])
+  expect texts(column) == ["-<0.1 MB", "0.0 MB", "<0.1 MB", "32.1 MB"] and column.is_distinct
+  expect not sizes().column_within([3000, 4000, 32_100_000], 3).is_distinct
 }

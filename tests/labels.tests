@@ -1,5 +1,6 @@
+// The label that a quantity gets by itself.
 import ladder { Ladder, Rung }
-import ./tables { ages, counts, day, hour, minute }
+import ./tables { ages, counts, day, distances, hour, minute, minutes_with_trace }
 
 test "the labels that the specification mentions" {
   expect counts().label(1_234_567).text == "1.2 million"
@@ -56,4 +57,29 @@ test "the ends of Int are labeled exactly" {
   coarsest =
     Ladder.new([Rung { threshold: 0, divisor: Int.max_value(), rounding: :up, phrase: `{n}` }])
   expect coarsest.label(Int.min_value()).text == "-2"
+}
+
+test "either of the places may be given alone, and neither changes a single label" {
+  row = Rung { threshold: 0, divisor: 1000, precision: 1, phrase: `{n} km` }
+  label = Ladder.new([row]).label(1240)
+  expect Ladder.new([Rung { ..row, fewest_places: each(0, 1) }]).label(1240) == label
+  expect Ladder.new([Rung { ..row, most_places: each(1, 18) }]).label(1240) == label
+}
+
+test "the rounding decides where a single label stops being a trace" {
+  expect [20, 49, 50].map(n => distances().label(n).text)
+    == ["under 0.1 km", "under 0.1 km", "0.1 km"]
+  expect distances(:down).label(99).text == "under 0.1 km"
+  expect distances(:up).label(1).text == "0.1 km"
+}
+
+test "the singular plays no part in a trace" {
+  expect [29, 30].map(n => minutes_with_trace("moments").label(n).text) == ["moments", "a minute"]
+  expect minutes_with_trace(`<{n} min`).label(29).text == "<1 min"
+}
+
+test "any label but a trace has its sign just before its number" {
+  row = Rung { threshold: 0, divisor: 1000, precision: 1, phrase: `about {n} km` }
+  ladder = Ladder.new([Rung { ..row, trace: `under {n} km` }])
+  expect [-20, -50].map(n => ladder.label(n).text) == ["-under 0.1 km", "about -0.1 km"]
 }

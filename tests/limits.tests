@@ -1,7 +1,10 @@
 // Columns that have to fit a limit on their digits.
 import ladder { Ladder, NoSharedRung, NothingFits, Rung }
-import ./helpers { ranges, texts }
-import ./tables { counts_with_places, durations_with_places, few_or_many, quintillions }
+import ./helpers { range, ranges, texts }
+import ./tables {
+  counts_with_places, distances, durations_with_places, few_or_many, minutes_with_trace,
+  quintillions, sizes,
+}
 
 test "a limit outranks keeping values apart, and doesn't narrow a range" {
   close = [5_000_000_000, 5_000_000_001]
@@ -87,4 +90,21 @@ test "a higher precision may fit where a spill makes the rung's own too wide" {
 
 test "a column with no shared rung says so, whatever the limit" {
   expect few_or_many().column_within([1, 9], each(-1, 0, 9)) fails NoSharedRung {}
+}
+
+test "a small amount in a narrow column is a trace, with the digits 0" {
+  bytes = [4000, 3_300_000, 32_100_000]
+  column = sizes().column_within(bytes, 3)
+  expect texts(column) == ["<0.1 MB", "3.3 MB", "32.1 MB"]
+  expect column.labels.map(label => label.is_trace) == [true, false, false]
+  expect column.labels[0].digits == 0 and range(column.labels[0]) == (1, 49_999)
+  expect texts(sizes().column_within(bytes, 2)) == ["<1 MB", "3 MB", "32 MB"]
+  expect sizes().label(4000).text == "4.0 kB"
+}
+
+test "toward a limit, a trace counts as the zero that it replaces" {
+  expect minutes_with_trace("moments").column_within([29], 0) fails NothingFits { least_limit: 1 }
+  expect texts(minutes_with_trace("under 30 seconds").column_within([29], 1))
+    == ["under 30 seconds"]
+  expect distances().column_within([20], 1) fails NothingFits { least_limit: 2 }
 }

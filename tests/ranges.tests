@@ -1,6 +1,7 @@
+// The range of quantities that share a label.
 import ladder { Ladder, Rung }
-import ./helpers { range }
-import ./tables { ages, counts, day }
+import ./helpers { range, texts }
+import ./tables { ages, counts, day, distances, minutes_with_trace, sizes }
 
 test "a range is the quantities that round to the same number" {
   expect range(counts().label(999)) == (999, 999)
@@ -42,4 +43,26 @@ test "a label says when it changes, in each direction" {
   expect label.next_change() == 150 and label.previous_change() == 89
   expect ages().label(day).next_change() is none
   expect ages().label(-day).previous_change() is none
+}
+
+test "0 is no trace, and has a range to itself" {
+  column = sizes().column([0, 32_100_000])
+  expect texts(column) == ["0.0 MB", "32.1 MB"] and not column.labels.any(label => label.is_trace)
+  expect range(column.labels[0]) == (0, 0) and range(distances().label(0)) == (0, 0)
+}
+
+test "a negative trace has a sign, so that its range has no hole at 0" {
+  label = distances().label(-20)
+  expect label.text == "-under 0.1 km" and label.is_negative and range(label) == (-49, -1)
+  expect minutes_with_trace("moments").label(-29).text == "-moments"
+}
+
+test "on a later rung, traces begin where the rung does, but at 1 in a column" {
+  ladder = Ladder.new([
+    Rung { threshold: 0, rounding: :down, divisor: 10, phrase: "none" },
+    Rung { threshold: 5, divisor: 1000, phrase: `{n}K`, trace: `<{n}K` },
+  ])
+
+  expect [4, 5, 500].map(n => ladder.label(n).text) == ["none", "<1K", "1K"]
+  expect range(ladder.label(5)) == (5, 499) and range(ladder.column([5]).labels[0]) == (1, 499)
 }

@@ -85,10 +85,3 @@ test "a precision that's out of range is the flaw, whatever the places are" {
   expect Ladder.new([Rung { ..row, most_places: 2 }]) fails refusal
   expect "{refusal}" == "rung 0: its precision must be from 0 to 18"
 }
-
-test "either of the places may be given alone, and neither changes a single label" {
-  row = Rung { threshold: 0, divisor: 1000, precision: 1, phrase: `{n} km` }
-  label = Ladder.new([row]).label(1240)
-  expect Ladder.new([Rung { ..row, fewest_places: each(0, 1) }]).label(1240) == label
-  expect Ladder.new([Rung { ..row, most_places: each(1, 18) }]).label(1240) == label
-}

@@ -81,3 +81,13 @@ pub fn quintillions() -> Ladder {
 pub fn few_or_many() -> Ladder {
   Ladder.new([Rung { threshold: 0, phrase: "few" }, Rung { threshold: 5, phrase: "many" }])
 }
+
+pub fn distances(rounding: Rounding = :half_up) -> Ladder {
+  row = Rung { threshold: 0, divisor: 1000, precision: 1, rounding, phrase: `{n} km` }
+  Ladder.new([Rung { ..row, trace: `under {n} km` }])
+}
+
+pub fn minutes_with_trace(trace: Str) -> Ladder {
+  row = Rung { threshold: 0, divisor: 60, phrase: `{n} minutes`, singular: "a minute" }
+  Ladder.new([Rung { ..row, trace }])
+}
