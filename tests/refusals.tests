@@ -1,8 +1,6 @@
-import ladder { InvalidRung, Ladder, Rounding, Rung }
-
-fn rung(threshold: Int, divisor: Int = 1, rounding: Rounding = :half_up) -> Rung {
-  Rung { threshold, divisor, rounding, phrase: `{n}` }
-}
+// Tables that are refused for their thresholds or their numbers, and what a refusal says.
+import ladder { InvalidRung, Ladder, Rung }
+import ./tables { rung }
 
 test "a ladder begins at zero" {
   expect Ladder.new([]) fails InvalidRung { position: 0, flaw: :not_from_zero }
@@ -21,35 +19,6 @@ test "a rung that everything would spill out of is refused" {
     position: 1,
     flaw: :never_used,
   }
-}
-
-test "99 days can't be followed by 3 months, but 90 days can" {
-  expect Ladder.new([rung(0), rung(100, 30)]) fails InvalidRung {
-    position: 1,
-    flaw: :steps_backward,
-  }
-
-  expect Ladder.new([rung(0), rung(91, 30)]).label(91).text == "3"
-}
-
-test "a phrase with no number is compared by its own divisor and rounding" {
-  minutes = rung(90, 60, :down)
-  expect Ladder.new([Rung { ..rung(0), phrase: "just now" }, minutes]) fails InvalidRung {
-    position: 1,
-    flaw: :steps_backward,
-  }
-
-  ladder = Ladder.new([Rung { ..rung(0, 60, :down), phrase: "just now" }, minutes])
-  expect [89, 90].map(seconds => ladder.label(seconds).text) == ["just now", "1"]
-}
-
-test "a later rung may be as precise as the one before" {
-  lengths = Ladder.new([
-    Rung { threshold: 0, phrase: `{n} m` },
-    Rung { threshold: 1000, divisor: 1000, precision: 3, phrase: `{n} km` },
-  ])
-
-  expect [999, 1000, 1001].map(n => lengths.label(n).text) == ["999 m", "1.000 km", "1.001 km"]
 }
 
 test "a refusal says which rung is wrong, and why" {

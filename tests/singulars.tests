@@ -1,4 +1,5 @@
-// A singular that read like another number would give two quantities one text and two ranges.
+// Which singulars are accepted. One that read like another number would give two quantities one
+// text and two ranges.
 import ladder { InvalidRung, Ladder, Rung }
 import ./generated { Places }
 import ./model

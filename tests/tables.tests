@@ -1,4 +1,4 @@
-// Ladders that several tests use.
+// Ladders and rungs that several tests use.
 import ladder { Ladder, Rounding, Rung }
 
 pub const minute = 60
@@ -90,4 +90,9 @@ pub fn distances(rounding: Rounding = :half_up) -> Ladder {
 pub fn minutes_with_trace(trace: Str) -> Ladder {
   row = Rung { threshold: 0, divisor: 60, phrase: `{n} minutes`, singular: "a minute" }
   Ladder.new([Rung { ..row, trace }])
+}
+
+// A rung that shows just its number.
+pub fn rung(threshold: Int, divisor: Int = 1, rounding: Rounding = :half_up) -> Rung {
+  Rung { threshold, divisor, rounding, phrase: `{n}` }
 }

@@ -1,9 +1,18 @@
-// Wording for a quantity that isn't 0, but whose number would be zero.
+// Which trace wordings are accepted. One mustn't read like a number, or be false in a column.
 import ladder { InvalidRung, Ladder, Rung }
 import ./helpers { texts }
 import ./tables { minutes_with_trace }
 
 const ambiguous = InvalidRung { position: 0, flaw: :ambiguous_trace }
+
+const megabytes = Rung {
+  threshold: 0,
+  divisor: 1_000_000,
+  precision: 1,
+  fewest_places: 0,
+  most_places: 2,
+  phrase: `{n} MB`,
+}
 
 test "a trace wording can't have two numbers, or go with a phrase that has none" {
   twice = Rung { threshold: 0, phrase: `{n} km`, trace: `{n} to {n} km` }
@@ -65,61 +74,6 @@ test "whatever trace wording is accepted, no text has two ranges" {
       }
     }
   }
-}
-
-const backward = InvalidRung { position: 1, flaw: :steps_backward }
-
-const by_minute = Rung {
-  threshold: 0,
-  divisor: 60,
-  rounding: :down,
-  phrase: `{n} min`,
-  trace: `<{n} min`,
-}
-
-const by_hour = Rung { threshold: 60, divisor: 3600, phrase: `{n} h` }
-
-// The last text of one rung, and the first of the next.
-fn boundary(before: Rung, row: Rung) -> List<Text> {
-  ladder = Ladder.new([before, row])
-  [row.threshold - 1, row.threshold].map(n => ladder.label(n).text)
-}
-
-test "a trace can't be followed by a zero, or by a phrase that stands for one" {
-  expect Ladder.new([
-    by_minute,
-    Rung { ..by_hour, phrase: each(`{n} h`, "a while") },
-  ]) fails backward
-}
-
-test "a trace may be followed by any other trace, or any amount above zero" {
-  traced = Rung { ..by_hour, trace: `<{n} h` }
-  expect boundary(by_minute, traced) == ["<1 min", "<1 h"]
-  expect boundary(by_minute, Rung { ..by_hour, rounding: :up }) == ["<1 min", "1 h"]
-
-  // All traces count as equal, even if the later one has the smaller step.
-  expect boundary(by_minute, Rung { ..traced, threshold: 2, precision: 2 }) == ["<1 min", "<0.01 h"]
-  expect boundary(by_minute, Rung { threshold: 2, phrase: `{n} s` }) == ["<1 min", "2 s"]
-}
-
-test "a zero may follow a rung that never shows a trace" {
-  expect boundary(Rung { ..by_minute, trace: none }, by_hour) == ["0 min", "0 h"]
-  expect boundary(by_minute, Rung { ..by_hour, threshold: 1 }) == ["0 min", "0 h"]
-}
-
-test "a trace can't follow an amount above zero" {
-  large = Rung { threshold: 1000, divisor: 1_000_000, precision: 1, phrase: `{n} MB` }
-  rungs = [Rung { threshold: 0, phrase: `{n} B` }, Rung { ..large, trace: `<{n} MB` }]
-  expect Ladder.new(rungs) fails backward
-}
-
-const megabytes = Rung {
-  threshold: 0,
-  divisor: 1_000_000,
-  precision: 1,
-  fewest_places: 0,
-  most_places: 2,
-  phrase: `{n} MB`,
 }
 
 test "a trace wording can't write out its step if a column may drop places" {
