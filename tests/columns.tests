@@ -3,7 +3,7 @@ import ladder { Ladder, NoSharedRung, Rung }
 import ./helpers { range, ranges, texts }
 import ./tables {
   ages, counts, counts_with_places, day, durations_with_places, few_or_many, hour, minute,
-  quintillions, sizes,
+  quintillions, rung, short_counts, sizes,
 }
 
 test "a column uses the rung of its largest magnitude, and keeps its order" {
@@ -99,6 +99,7 @@ test "a phrase with no number is only used where it's true" {
   expect texts(ages().column([5, 10])) == ["under a minute", "under a minute"]
   expect texts(ages().column([3 * hour, 2 * day])) == ["3 hours ago", "48 hours ago"]
   expect few_or_many().column([1, 9]) fails NoSharedRung {}
+  expect "{NoSharedRung {}}" == "no one rung can describe every quantity in the column"
 }
 
 test "a label's range is for the column's rung" {
@@ -128,4 +129,43 @@ test "a column tells traces from 0 and by their signs, but not from each other" 
   column = sizes().column([-4000, 0, 4000, 32_100_000])
   expect texts(column) == ["-<0.1 MB", "0.0 MB", "<0.1 MB", "32.1 MB"] and column.is_distinct
   expect not sizes().column_within([3000, 4000, 32_100_000], 3).is_distinct
+}
+
+test "a column shows the small numbers that a phrase hides, if that keeps them apart" {
+  ladder = Ladder.new([Rung { threshold: 0, phrase: "fewer than 5" }, rung(5)])
+  expect ladder.label(each(1, 3)).text == "fewer than 5"
+
+  different = ladder.column([1, 3])
+  expect texts(different) == ["1", "3"] and different.rung == 1
+
+  equal = ladder.column([3, 3])
+  expect texts(equal) == ["fewer than 5", "fewer than 5"] and equal.rung == 0
+}
+
+test "a column shows the large numbers that a phrase hides" {
+  ladder = Ladder.new([rung(0), Rung { threshold: 100, phrase: "99+" }])
+  expect ladder.label(500).text == "99+"
+
+  column = ladder.column([500, 12_345])
+  expect texts(column) == ["500", "12345"] and column.rung == 0
+}
+
+test "a column can change while every quantity stays in its range" {
+  before = short_counts().column([1_200_000, 1_200_000])
+  expect texts(before) == ["1.2M", "1.2M"]
+  expect ranges(before).all(ends => ends == (1_150_000, 1_249_999))
+  expect texts(short_counts().column([1_200_000, 1_240_000])) == ["1.20M", "1.24M"]
+}
+
+test "with no trace wording, a column can show a small quantity as zero" {
+  column = short_counts().column([3, 40_000])
+  expect texts(column) == ["0K", "40K"] and column.is_distinct
+}
+
+test "a phrase with no number keeps quantities apart by their signs, except on the first rung" {
+  signed = few_or_many().column([-7, 9])
+  expect texts(signed) == ["-many", "many"] and signed.is_distinct
+
+  unsigned = few_or_many().column([-1, 1])
+  expect texts(unsigned) == ["few", "few"] and not unsigned.is_distinct
 }

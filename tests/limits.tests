@@ -108,3 +108,8 @@ test "toward a limit, a trace counts as the zero that it replaces" {
     == ["under 30 seconds"]
   expect distances().column_within([20], 1) fails NothingFits { least_limit: 2 }
 }
+
+test "a sign keeps quantities apart even if no digit is allowed" {
+  column = few_or_many().column_within([-7, 9], 0)
+  expect texts(column) == ["-many", "many"] and column.is_distinct
+}

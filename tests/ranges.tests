@@ -66,3 +66,15 @@ test "on a later rung, traces begin where the rung does, but at 1 in a column" {
   expect [4, 5, 500].map(n => ladder.label(n).text) == ["none", "<1K", "1K"]
   expect range(ladder.label(5)) == (5, 499) and range(ladder.column([5]).labels[0]) == (1, 499)
 }
+
+test "a phrase with no number spills by its own divisor" {
+  under = Rung { threshold: 0, phrase: "under a minute" }
+  minutes = Rung { threshold: 60, divisor: 60, phrase: `{n} min` }
+
+  early = Ladder.new([Rung { ..under, divisor: 60 }, minutes])
+  expect early.label(29).text == "under a minute" and range(early.label(29)) == (-29, 29)
+  expect early.label(30).text == "1 min" and range(early.label(30)) == (30, 89)
+
+  exact = Ladder.new([under, minutes])
+  expect exact.label(30).text == "under a minute" and range(exact.label(30)) == (-59, 59)
+}

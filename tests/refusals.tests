@@ -54,3 +54,14 @@ test "a precision that's out of range is the flaw, whatever the places are" {
   expect Ladder.new([Rung { ..row, most_places: 2 }]) fails refusal
   expect "{refusal}" == "rung 0: its precision must be from 0 to 18"
 }
+
+test "a malformed rung is named before an earlier one that steps backward" {
+  days = Rung { threshold: 0, phrase: `{n} days` }
+  months = Rung { threshold: 100, divisor: 30, phrase: `{n} months` }
+  years = Rung { threshold: 365, divisor: 365, phrase: `{n} years` }
+  expect Ladder.new([days, months, years]) fails InvalidRung { position: 1, flaw: :steps_backward }
+  expect Ladder.new([days, months, Rung { ..years, divisor: 0 }]) fails InvalidRung {
+    position: 2,
+    flaw: :divisor_not_positive,
+  }
+}

@@ -33,6 +33,15 @@ pub fn ages() -> Ladder {
   ])
 }
 
+// The ladder in the README's example.
+pub fn short_counts() -> Ladder {
+  Ladder.new([
+    Rung { threshold: 0, phrase: `{n}` },
+    Rung { threshold: 1000, divisor: 1000, phrase: `{n}K` },
+    Rung { threshold: 1_000_000, divisor: 1_000_000, precision: 1, most_places: 3, phrase: `{n}M` },
+  ])
+}
+
 pub fn counts_with_places() -> Ladder {
   fine = Rung { threshold: 0, precision: 1, fewest_places: 0, most_places: 3, phrase: "" }
   Ladder.new([

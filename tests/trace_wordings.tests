@@ -123,3 +123,17 @@ test "a wording may have a digit if it keeps its places, or also has a slot" {
   areas = Rung { ..megabytes, phrase: `{n} m2`, trace: `<{n} m2` }
   expect Ladder.new([areas]).label(4000).text == "<0.1 m2"
 }
+
+test "a float counts as a number, unless it's too large to be one" {
+  row = Rung { threshold: 0, divisor: 1_000_000, precision: 1, phrase: `{n} MB` }
+  expect Ladder.new([Rung { ..row, trace: "1e3 MB" }]) fails ambiguous
+  expect Ladder.new([Rung { ..row, trace: "1e999 MB" }]).label(4000).text == "1e999 MB"
+}
+
+test "a step that's written out is found before a flaw in a later rung" {
+  gigabytes = Rung { threshold: 1_000_000_000, divisor: 0, phrase: `{n} GB` }
+  expect Ladder.new([Rung { ..megabytes, trace: "<0.1 MB" }, gigabytes]) fails InvalidRung {
+    position: 0,
+    flaw: :digit_in_trace,
+  }
+}
