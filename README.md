@@ -66,7 +66,7 @@ demo/main.stet also shows relative times, and file sizes where only an empty fil
   - Any Int is a valid limit, and an empty column never fails. The limit doesn't narrow a label's range.
 
 ## What's proved
-These hold for every accepted table and every Int (rules.stet).
+These hold for every accepted table and every Int (rules/).
 
 **A label**
 - A quantity moves to the next rung just when it reaches that rung's threshold, or rounds up to it. So the amount shown is always under the next threshold. That's only for single labels: a column may show "1000K".

@@ -3,7 +3,7 @@
 
 pub module
 
-part rules, rules/refusals, rules/definitions, rules/lemmas
+part rules/labels, rules/columns, rules/refusals, rules/definitions, rules/lemmas
 
 // A caller with this line can't use claims to prove our guards, so each one has to follow from a
 // `where`, a `require` or a short claim, or from being inlined. A `proved require` doesn't count,
