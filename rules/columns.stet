@@ -69,11 +69,11 @@ pub proof fn no_cell_exceeds_the_limit(ladder: Ladder, quantities: [Int], limit:
   }
 
   column_takes_an_offer(ladder, quantities, limit)
-  column_uses_one_rung(ladder, quantities, limit, at)
+  number_is_the_rounded_quantity_in_a_column(ladder, quantities, limit, at)
 
   // The cell is the one that was measured against the limit.
   prove column_of(ladder, quantities, limit) == laid_out
-  prove fits(ladder, laid_out.rung, laid_out.precision, quantities, limit)
+  prove is_eligible(ladder, laid_out.rung, laid_out.precision, quantities, limit)
   prove digits_in_cell(ladder, laid_out.rung, laid_out.precision, quantities[at]) <= limit
   prove if laid_out.labels[at].digits is some(digits) {
     digits == absolute(signed_digits(ladder, laid_out.rung, laid_out.precision, quantities[at]))
@@ -107,20 +107,29 @@ pub proof fn empty_column_has_the_first_rung(ladder: Ladder, quantities: [Int], 
   prove column.offers(own, own.rung.precision, none) and column.has_offer(own, quantities, none)
 }
 
-// A column has one rung and one precision, and each text in it shows their number for its quantity,
-// or a trace in place of a false zero, and never "-0". A phrase with no number only appears where
-// the quantity would get it anyway.
+// Each quantity has a cell, and every cell is on the column's rung, which allows its precision.
 pub proof fn column_uses_one_rung(ladder: Ladder, quantities: [Int], limit: Int?, at: Size) {
   require at < quantities.size and (column_of(ladder, quantities, limit) succeeds)
 
   spec laid_out = column_of(ladder, quantities, limit)
-  spec label = laid_out.labels[at]
-  spec row = ladder.rungs()[laid_out.rung]
 
-  claim laid_out.labels.size == quantities.size and label.rung == laid_out.rung
-  claim allows(row, laid_out.precision)
-  claim label.is_trace == is_false_zero(label, row, quantities[at])
-  claim is_worded_by(label, row.with_precision(laid_out.precision))
+  claim laid_out.labels.size == quantities.size and laid_out.labels[at].rung == laid_out.rung
+  claim allows(ladder.rungs()[laid_out.rung], laid_out.precision)
+}
+
+// A cell has its quantity's number and sign at the column's rung and precision, and is never "-0".
+// A phrase with no number only appears where the quantity would get it anyway.
+pub proof fn number_is_the_rounded_quantity_in_a_column(
+  ladder: Ladder,
+  quantities: [Int],
+  limit: Int?,
+  at: Size,
+) {
+  require at < quantities.size and (column_of(ladder, quantities, limit) succeeds)
+
+  spec laid_out = column_of(ladder, quantities, limit)
+  spec label = laid_out.labels[at]
+
   claim if label.digits is some(digits) {
     signed(label, digits)
         == signed_digits(ladder, laid_out.rung, laid_out.precision, quantities[at])
@@ -133,10 +142,47 @@ pub proof fn column_uses_one_rung(ladder: Ladder, quantities: [Int], limit: Int?
   prove whole.gives(quantities[at], label)
   grid_rounds_as_specified(whole.rung, whole.counted(magnitude_of(quantities[at])))
   if not whole.shows_number {
-    prove row.with_precision(row.precision).has_clear_wording()
-    prove row.singular is none
     prove ladder.position_of(magnitude_of(quantities[at])) == laid_out.rung
   }
+}
+
+// A cell's text is the rung's wording of its own sign and digits, at the column's precision.
+pub proof fn text_shows_the_number_in_a_column(
+  ladder: Ladder,
+  quantities: [Int],
+  limit: Int?,
+  at: Size,
+) {
+  require at < quantities.size and (column_of(ladder, quantities, limit) succeeds)
+
+  spec laid_out = column_of(ladder, quantities, limit)
+  spec label = laid_out.labels[at]
+  spec row = ladder.rungs()[laid_out.rung]
+
+  claim is_worded_by(label, row.with_precision(laid_out.precision))
+
+  whole = span_of(ladder, laid_out)
+  prove whole.gives(quantities[at], label)
+  if not whole.shows_number {
+    prove row.with_precision(row.precision).has_clear_wording()
+    prove row.singular is none
+  }
+}
+
+pub proof fn trace_replaces_a_false_zero_in_a_column(
+  ladder: Ladder,
+  quantities: [Int],
+  limit: Int?,
+  at: Size,
+) {
+  require at < quantities.size and (column_of(ladder, quantities, limit) succeeds)
+
+  spec laid_out = column_of(ladder, quantities, limit)
+  spec label = laid_out.labels[at]
+
+  claim label.is_trace == is_false_zero(label, ladder.rungs()[laid_out.rung], quantities[at])
+
+  prove span_of(ladder, laid_out).gives(quantities[at], label)
 }
 
 pub proof fn only_zero_reads_as_zero_in_a_column(

@@ -116,7 +116,13 @@ spec fn digits_in_cell(ladder: Ladder, at: Int, precision: Int, quantity: Int) -
 }
 
 // Whether a column may use a rung and a precision, and no cell would then exceed the limit.
-spec fn fits(ladder: Ladder, at: Int, precision: Int, quantities: [Int], limit: Int?) -> Bool {
+spec fn is_eligible(
+  ladder: Ladder,
+  at: Int,
+  precision: Int,
+  quantities: [Int],
+  limit: Int?,
+) -> Bool {
   require 0 <= at < ladder.spans.size
 
   row = ladder.spans[at].rung
@@ -129,7 +135,7 @@ spec fn fits(ladder: Ladder, at: Int, precision: Int, quantities: [Int], limit: 
 // Whether some rung and precision fit.
 spec fn has_column(ladder: Ladder, quantities: [Int], limit: Int?) -> Bool {
   any at in 0..ladder.spans.size {
-    any precision in 0..=18 { fits(ladder, at, precision, quantities, limit) }
+    any precision in 0..=18 { is_eligible(ladder, at, precision, quantities, limit) }
   }
 }
 
@@ -143,9 +149,9 @@ spec fn is_offered(
 ) -> Bool {
   require 0 <= at < ladder.spans.size
 
-  fits(ladder, at, precision, quantities, limit)
+  is_eligible(ladder, at, precision, quantities, limit)
     and every higher in precision + 1..=ladder.spans[at].rung.precision {
-      not fits(ladder, at, higher, quantities, limit)
+      not is_eligible(ladder, at, higher, quantities, limit)
     }
 }
 

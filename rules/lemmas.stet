@@ -59,7 +59,7 @@ proof fn alike_share_digits(ladder: Ladder, at: Size, precision: Int, a: Int, b:
 }
 
 // Measuring the largest magnitude's cell is as good as measuring them all.
-proof fn fits_as_measured(
+proof fn eligible_as_measured(
   ladder: Ladder,
   at: Size,
   precision: Int,
@@ -71,7 +71,7 @@ proof fn fits_as_measured(
 
   spec own = ladder.spans[at]
 
-  claim fits(ladder, at, precision, quantities, limit)
+  claim is_eligible(ladder, at, precision, quantities, limit)
     == (column.may_use(own, quantities)
       and allows(own.rung, precision)
       and column.is_within(own, precision, applied))
@@ -127,12 +127,12 @@ proof fn offered_as_measured(
     == (column.may_use(own, quantities) and column.offers(own, precision, applied))
 
   prove every places in 0..=18 {
-    fits(ladder, at, places, quantities, limit)
+    is_eligible(ladder, at, places, quantities, limit)
       == (column.may_use(own, quantities)
         and allows(own.rung, places)
         and column.is_within(own, places, applied))
   } by {
-    fits_as_measured(ladder, at, places, quantities, limit, applied)
+    eligible_as_measured(ladder, at, places, quantities, limit, applied)
   }
 }
 
@@ -148,13 +148,13 @@ proof fn has_column_as_measured(
 
   prove every at, own in ladder.spans {
     every places in 0..=18 {
-      fits(ladder, at, places, quantities, limit)
+      is_eligible(ladder, at, places, quantities, limit)
         == (column.may_use(own, quantities)
           and allows(own.rung, places)
           and column.is_within(own, places, applied))
     }
   } by {
-    fits_as_measured(ladder, at, places, quantities, limit, applied)
+    eligible_as_measured(ladder, at, places, quantities, limit, applied)
   }
 }
 
