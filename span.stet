@@ -59,7 +59,7 @@ pub fn Span.mark(self, magnitude: Magnitude) -> i128 { @grid.round(@counted(magn
 pub fn Span.amount(self, magnitude: Magnitude) -> i128 { @mark(magnitude) * @grid.step }
 
 // Orders the labels of all rungs. A trace comes above zero and below any other amount, whatever its
-// step.
+// step. Amounts are whole numbers of ticks, so doubling them leaves 1 free for it.
 pub fn Span.shown_size(self, magnitude: Magnitude) -> i128 {
   amount = @amount(magnitude)
   if amount == 0 and magnitude > 0 and @rung.trace is not none { 1 } else { 2 * amount }

@@ -268,7 +268,7 @@ pub proof fn column_keeps_order(ladder: Ladder, quantities: [Int], limit: Int?, 
 
   // A phrase with no number counts as 1, so that its signs are compared.
   claim signed(low, low.digits else 1) <= signed(high, high.digits else 1)
-  claim standing(low) <= standing(high)
+  claim size_of_cell(low) <= size_of_cell(high)
 
   whole = span_of(ladder, laid_out)
   prove whole.gives(quantities[i], low) and whole.gives(quantities[j], high)

@@ -38,30 +38,36 @@ spec fn is_false_zero(label: Label, row: Rung, quantity: Int) -> Bool {
 
 // The order of labels.
 
-// A trace counts as more than zero, and less than any other amount.
-spec fn size_on(row: Rung, magnitude: Int) -> Int {
+// Labels are compared by size, in which every trace comes above zero and below any other amount.
+// Amounts are whole numbers, so doubling them keeps their order and leaves 1 free for a trace.
+spec fn size_of(amount: Int, is_trace: Bool) -> Int {
+  if is_trace { 1 } else { 2 * amount }
+}
+
+// The size that a rung would show a magnitude as.
+spec fn size_on_rung(row: Rung, magnitude: Int) -> Int {
   require row.has_valid_numbers()
 
   digits = row.rounded(magnitude)
-  if row.trace is not none and magnitude != 0 and digits == 0 { 1 } else { 2 * row.amount(digits) }
+  size_of(row.amount(digits), row.trace is not none and magnitude != 0 and digits == 0)
 }
 
-// Orders the labels of all rungs. Every trace comes between zero and any other amount, and a phrase
-// with no number counts as the amount that its rung would have shown.
-spec fn apparent_size(label: Label, row: Rung, quantity: Int) -> Int {
+// A phrase with no number counts as the amount that its rung would have shown.
+spec fn size_of_label(label: Label, row: Rung, quantity: Int) -> Int {
   require row.has_valid_numbers()
 
   if label.digits is some(digits) {
-    return signed(label, if label.is_trace { 1 } else { 2 * row.amount(digits) })
+    return signed(label, size_of(row.amount(digits), label.is_trace))
   }
 
-  hidden = 2 * row.amount(row.rounded(max(absolute(quantity), row.threshold)))
+  hidden = size_of(row.amount(row.rounded(max(absolute(quantity), row.threshold))), false)
   if quantity < 0 { -hidden } else { hidden }
 }
 
-// Orders the labels of one rung and precision. A trace comes between zero and the smallest step.
-spec fn standing(label: Label) -> Int {
-  signed(label, if label.is_trace { 1 } else { 2 * (label.digits else 1) })
+// A column's cells share a rung and a precision, so their digits can stand for their amounts. A
+// phrase with no number counts as 1, so that its signs are compared.
+spec fn size_of_cell(label: Label) -> Int {
+  signed(label, size_of(label.digits else 1, label.is_trace))
 }
 
 // The rungs and precisions that a column may use, and what its cells then show.

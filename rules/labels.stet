@@ -95,7 +95,8 @@ pub proof fn never_a_thousand_thousands(ladder: Ladder, quantity: Int) {
   }
 }
 
-// Rungs are compared as well as amounts, since a phrase with no number has no amount.
+// A larger quantity never has a label of a smaller size, whichever rungs the two are on. Nor does
+// it go back to an earlier rung. Below 0, the rungs run in reverse.
 pub proof fn larger_never_shows_as_smaller(ladder: Ladder, smaller: Int, larger: Int) {
   require smaller <= larger
 
@@ -103,33 +104,14 @@ pub proof fn larger_never_shows_as_smaller(ladder: Ladder, smaller: Int, larger:
   spec low = ladder.label(smaller)
   spec high = ladder.label(larger)
 
+  claim size_of_label(low, rungs[low.rung], smaller)
+    <= size_of_label(high, rungs[high.rung], larger)
   claim signed(low, low.rung) <= signed(high, high.rung)
-  claim if low.digits is some(low_digits) and high.digits is some(high_digits) {
-    signed(low, rungs[low.rung].amount(low_digits))
-      <= signed(high, rungs[high.rung].amount(high_digits))
-  }
-
-  claim if low.rung == high.rung { standing(low) <= standing(high) }
-
-  amounts_rise(ladder, magnitude_of(smaller), magnitude_of(larger))
-  amounts_rise(ladder, magnitude_of(larger), magnitude_of(smaller))
-}
-
-// Nor does it if traces and phrases with no number are counted, whichever rungs they're on.
-pub proof fn larger_never_looks_smaller(ladder: Ladder, smaller: Int, larger: Int) {
-  require smaller <= larger
-
-  spec rungs = ladder.rungs()
-  spec low = ladder.label(smaller)
-  spec high = ladder.label(larger)
-
-  claim apparent_size(low, rungs[low.rung], smaller)
-    <= apparent_size(high, rungs[high.rung], larger)
 
   label_has_its_shown_size(ladder, smaller)
   label_has_its_shown_size(ladder, larger)
-  amounts_rise(ladder, magnitude_of(smaller), magnitude_of(larger))
-  amounts_rise(ladder, magnitude_of(larger), magnitude_of(smaller))
+  rungs_and_sizes_rise(ladder, magnitude_of(smaller), magnitude_of(larger))
+  rungs_and_sizes_rise(ladder, magnitude_of(larger), magnitude_of(smaller))
 }
 
 // A range holds the quantities with the same rung, sign, digits and `is_trace`, and these are the

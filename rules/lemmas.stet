@@ -1,30 +1,28 @@
 // Steps in the proofs of the rules and of `Ladder.new`. None of these is a promise to callers.
 part of ladder
 
-proof fn amounts_rise(ladder: Ladder, low: Magnitude, high: Magnitude) {
+proof fn rungs_and_sizes_rise(ladder: Ladder, low: Magnitude, high: Magnitude) {
   spec lower = ladder.spans[ladder.position_of(low)]
   spec higher = ladder.spans[ladder.position_of(high)]
 
   claim if low <= high {
-    lower.position <= higher.position
-      and 0 <= lower.amount(low) <= higher.amount(high)
-      and 0 <= lower.shown_size(low) <= higher.shown_size(high)
+    lower.position <= higher.position and 0 <= lower.shown_size(low) <= higher.shown_size(high)
   }
 
   if low <= high {
-    sizes_rise(lower, low, min(high, lower.last))
-    sizes_rise(higher, higher.first, high)
+    sizes_rise_in_a_span(lower, low, min(high, lower.last))
+    sizes_rise_in_a_span(higher, higher.first, high)
   }
 }
 
-proof fn sizes_rise(own: Span, low: Magnitude, high: Magnitude) {
+proof fn sizes_rise_in_a_span(own: Span, low: Magnitude, high: Magnitude) {
   require own.is_valid() and low <= high
   claim 0 <= own.shown_size(low) <= own.shown_size(high)
 }
 
 proof fn shown_size_as_specified(own: Span, magnitude: Magnitude) {
   require own.is_valid()
-  claim own.shown_size(magnitude) == size_on(own.rung, own.counted(magnitude))
+  claim own.shown_size(magnitude) == size_on_rung(own.rung, own.counted(magnitude))
 
   grid_rounds_as_specified(own.rung, own.counted(magnitude))
 }
@@ -34,7 +32,7 @@ proof fn label_has_its_shown_size(ladder: Ladder, quantity: Int) {
   spec own = ladder.spans[ladder.position_of(magnitude_of(quantity))]
   spec size = own.shown_size(magnitude_of(quantity))
 
-  claim apparent_size(label, ladder.rungs()[label.rung], quantity)
+  claim size_of_label(label, ladder.rungs()[label.rung], quantity)
     == if quantity < 0 { -size } else { size }
 
   prove own.gives(quantity, label) and ladder.rungs()[label.rung] == own.rung
@@ -200,7 +198,7 @@ proof fn keeps_rising(spans: [Span], next: Span) {
   claim is_rising(spans + [next])
 
   // Sizes rise within the last span too, so a span that's above it is above them all.
-  if spans.last() is some(before) { sizes_rise(before, before.first, before.last) }
+  if spans.last() is some(before) { sizes_rise_in_a_span(before, before.first, before.last) }
 }
 
 proof fn empty_span_is_never_used(rungs: [Rung], at: Size) {
@@ -231,6 +229,6 @@ proof fn one_quantity_steps_backward(before: Rung, row: Rung, quantity: Int) {
   require before.has_valid_numbers() and row.has_valid_numbers()
   require before.threshold <= quantity < row.threshold
     and not gets_to(row.threshold, before, quantity)
-  require size_on(before, quantity) > size_on(row, row.threshold)
+  require size_on_rung(before, quantity) > size_on_rung(row, row.threshold)
   claim steps_backward(before, row)
 }

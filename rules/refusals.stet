@@ -30,6 +30,6 @@ spec fn steps_backward(before: Rung, row: Rung) -> Bool {
     and row.has_valid_numbers()
     and any quantity in before.threshold..row.threshold {
       not gets_to(row.threshold, before, quantity)
-        and size_on(before, quantity) > size_on(row, row.threshold)
+        and size_on_rung(before, quantity) > size_on_rung(row, row.threshold)
     }
 }
