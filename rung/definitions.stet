@@ -1,5 +1,77 @@
-// Says what text a rung should give, and proves that different numbers get different texts.
+// Says what a rung should do. The package's rules are stated in these terms, which use no grid.
 part of rung
+
+// What makes a rung acceptable.
+
+// Whether the places are in range, and the wording is clear at each precision that they allow.
+pub spec fn Rung.has_usable_places(self) -> Bool {
+  0 <= @fewest() <= @precision <= @most() <= max_precision
+    and every precision in @fewest()..=@most() { @with_precision(precision).has_clear_wording() }
+}
+
+// Whether this rung has a flaw by itself. For a singular or a trace wording, this leaves out
+// whether what it has in place of {n} reads as a number.
+pub spec fn Rung.has_flaw(self, flaw: Flaw) -> Bool {
+  match flaw {
+    :divisor_not_positive => @divisor < 1
+    :precision_out_of_range => @precision < 0 or @precision > 18
+    :places_out_of_range => 0 <= @precision <= 18
+      and ((@fewest_places is some(fewest) and (fewest < 0 or fewest > @precision))
+        or (@most_places is some(most) and (most < @precision or most > 18)))
+    :repeated_number => @phrase.count(`{n}`) > 1
+      or (@singular is some(singular) and singular.count(`{n}`) > 1)
+      or (@trace is some(trace) and trace.count(`{n}`) > 1)
+    :trace_without_number => @trace is not none and not @phrase.contains(`{n}`)
+    :singular_without_number => @singular is not none and not @phrase.contains(`{n}`)
+    :ambiguous_singular => @singular is some(singular) and any precision in @fewest()..=@most() {
+      @with_precision(precision).differs_only_in_slot(singular, "")
+        or @with_precision(precision).differs_only_in_slot(singular, "-")
+    }
+    :ambiguous_trace => @trace is not none and any precision in @fewest()..=@most() {
+      @with_precision(precision).trace_resembles_a_number(false)
+        or @with_precision(precision).trace_resembles_a_number(true)
+    }
+    :digit_in_trace => @fewest_places is some(fewest)
+      and fewest < @precision
+      and @trace is some(trace)
+      and not trace.contains(`{n}`)
+      and any byte in trace.bytes { '0' <= byte <= '9' }
+    :not_from_zero | :out_of_order | :never_used | :steps_backward => false
+  }
+}
+
+// The number that it shows.
+
+pub spec fn Rung.has_valid_numbers(self) -> Bool {
+  @divisor >= 1 and 0 <= @precision <= max_precision
+}
+
+// The digits of a magnitude that's divided and rounded as this rung says.
+pub spec fn Rung.rounded(self, magnitude: Int) -> Int {
+  require @has_valid_numbers()
+
+  scaled = magnitude * 10.power(@precision)
+  whole = scaled / @divisor
+  left = scaled % @divisor
+  goes_up = match @rounding {
+    :down => false
+    :up => left > 0
+    :half_up => 2 * left >= @divisor
+    :half_down => 2 * left > @divisor
+    :half_even => 2 * left > @divisor or (2 * left == @divisor and whole % 2 == 1)
+  }
+
+  if goes_up { whole + 1 } else { whole }
+}
+
+// The amount that some digits stand for on this rung, in ticks.
+pub spec fn Rung.amount(self, digits: Int) -> Int {
+  require @has_valid_numbers()
+
+  digits * (@divisor * 10.power(max_precision - @precision))
+}
+
+// The text that it gives.
 
 // The text for a sign and some digits: the number to this rung's precision, in the singular if it's
 // exactly one, and otherwise in the phrase. A trace has the smallest step in its own wording.
@@ -33,6 +105,10 @@ spec fn sign_text(is_negative: Bool) -> [u8] {
   if is_negative { "-" } else { "" }
 }
 
+spec fn number_text(is_negative: Bool, digits: Int, precision: Int) -> [u8] {
+  sign_text(is_negative) + fixed_point_text(digits, precision)
+}
+
 // The signed number takes the place of the first {n}. If there's none, the sign goes in front.
 spec fn filled(phrase: [u8], sign: [u8], number: [u8]) -> [u8] {
   at = phrase.find_bytes(`{n}`) else return sign + phrase
@@ -42,6 +118,8 @@ spec fn filled(phrase: [u8], sign: [u8], number: [u8]) -> [u8] {
 spec fn trace_text(trace: [u8], sign: [u8], precision: Int) -> [u8] {
   sign + filled(trace, "", fixed_point_text(1, precision))
 }
+
+// Whether its singular or its trace wording could be taken for another label.
 
 pub spec fn Rung.has_clear_wording(self) -> Bool { @has_clear_singular() and @has_clear_trace() }
 
@@ -121,87 +199,4 @@ spec fn all_digits(text: [u8]) -> Bool {
 spec fn is_numeral(text: [u8]) -> Bool {
   (whole, fraction) = (if text.starts_with("-") { text[1..] } else { text }).cut('.')
   all_digits(whole) and if fraction is some(places) { all_digits(places) }
-}
-
-pub proof fn wordings_differ(rung: Rung, a_negative: Bool, a: Int, b_negative: Bool, b: Int) {
-  require rung.has_valid_numbers() and rung.has_clear_wording() and a >= 0 and b >= 0
-  claim (rung.wording(a_negative, a, false) == rung.wording(b_negative, b, false))
-    == (a_negative == b_negative and (a == b or not rung.phrase.contains(`{n}`)))
-
-  one = 10.power(rung.precision)
-  if rung.singular is not none and a == one and b != one {
-    singular_differs(rung, a_negative, b_negative, b)
-  } else if rung.singular is not none and a != one and b == one {
-    singular_differs(rung, b_negative, a_negative, a)
-  }
-}
-
-// A trace's text is never that of a number, or of the trace with the other sign.
-pub proof fn trace_differs(rung: Rung, sign: Bool, is_negative: Bool, digits: Int) {
-  require rung.has_valid_numbers() and rung.has_clear_wording() and rung.trace is not none
-  require digits >= 0
-  claim rung.wording(sign, 0, true) != rung.wording(is_negative, digits, false)
-  claim rung.wording(sign, 0, true) != rung.wording(not sign, 0, true)
-
-  prove pow10(rung.precision) == 10.power(rung.precision)
-
-  slot_reads_back(rung.phrase, sign_text(is_negative), fixed_point_text(digits, rung.precision))
-  number_is_numeral(is_negative, digits, rung.precision)
-}
-
-spec fn number_text(is_negative: Bool, digits: Int, precision: Int) -> [u8] {
-  sign_text(is_negative) + fixed_point_text(digits, precision)
-}
-
-proof fn number_is_numeral(is_negative: Bool, digits: Int, precision: Int) {
-  require digits >= 0, 0 <= precision <= max_precision
-  claim is_numeral(number_text(is_negative, digits, precision))
-}
-
-proof fn numbers_differ(a_negative: Bool, a: Int, b_negative: Bool, b: Int, precision: Int) {
-  require a >= 0, b >= 0, 0 <= precision <= max_precision
-  claim if number_text(a_negative, a, precision) == number_text(b_negative, b, precision) {
-    a_negative == b_negative and a == b
-  }
-}
-
-proof fn slot_reads_back(phrase: [u8], sign: [u8], number: [u8]) {
-  require phrase.contains(`{n}`)
-  claim in_slot(phrase, filled(phrase, sign, number)) == some(sign + number)
-}
-
-// If the two texts were the same, the singular would spell that number in the phrase's slot.
-proof fn singular_differs(rung: Rung, sign: Bool, is_negative: Bool, digits: Int) {
-  require rung.has_valid_numbers() and rung.has_clear_wording() and rung.singular is not none
-  require digits >= 0 and digits != 10.power(rung.precision)
-  claim rung.wording(sign, 10.power(rung.precision), false)
-    != rung.wording(is_negative, digits, false)
-
-  prove pow10(rung.precision) == 10.power(rung.precision)
-
-  slot_reads_back(rung.phrase, sign_text(is_negative), fixed_point_text(digits, rung.precision))
-  number_is_numeral(is_negative, digits, rung.precision)
-  numbers_differ(is_negative, digits, sign, pow10(rung.precision), rung.precision)
-}
-
-pub proof fn larger_has_no_fewer_digits(rung: Rung, low: Int, high: Int) {
-  require rung.has_valid_numbers() and 0 <= low <= high
-  claim rung.digit_count(low) <= rung.digit_count(high)
-
-  digits_are_whole_and_places(rung, low)   // Both have the same places,
-  digits_are_whole_and_places(rung, high)  // so only their whole parts are compared.
-  larger_prints_no_shorter(low / pow10(rung.precision), high / pow10(rung.precision))
-}
-
-proof fn digits_are_whole_and_places(rung: Rung, digits: Int) {
-  require rung.has_valid_numbers() and digits >= 0
-  claim rung.digit_count(digits)
-    == signed_decimal(digits / pow10(rung.precision)).size + rung.precision
-}
-
-proof fn larger_prints_no_shorter(low: Int, high: Int) {
-  require 0 <= low <= high
-  claim signed_decimal(low).size <= signed_decimal(high).size
-
-  if low >= 10 { larger_prints_no_shorter(low / 10, high / 10) }
 }
