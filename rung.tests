@@ -3,23 +3,25 @@ fn worded(phrase: Str, singular: Str? = none, precision: Int = 0) -> Rung {
 }
 
 test "the number goes in the phrase, with all of its decimal places" {
-  expect worded(`{n} million`, precision: 1).text(false, 12) == "1.2 million"
-  expect worded(`≈ {n} µs`, precision: 3).text(false, 40) == "≈ 0.040 µs"
-  expect worded(`{n}K`).text(true, 7) == "-7K"
+  expect worded(`{n} million`, precision: 1).text(false, 12, is_trace: false) == "1.2 million"
+  expect worded(`≈ {n} µs`, precision: 3).text(false, 40, is_trace: false) == "≈ 0.040 µs"
+  expect worded(`{n}K`).text(true, 7, is_trace: false) == "-7K"
 }
 
 test "the singular is for exactly one" {
   hours = worded(`{n} hours ago`, "an hour ago")
-  expect [0, 1, 2].map(n => hours.text(false, n)) == ["0 hours ago", "an hour ago", "2 hours ago"]
+  expect [0, 1, 2].map(n => hours.text(false, n, is_trace: false))
+    == ["0 hours ago", "an hour ago", "2 hours ago"]
 
   miles = worded(`{n} miles`, `{n} mile`, precision: 1)
-  expect [1, 10, 11].map(n => miles.text(false, n)) == ["0.1 miles", "1.0 mile", "1.1 miles"]
+  expect [1, 10, 11].map(n => miles.text(false, n, is_trace: false))
+    == ["0.1 miles", "1.0 mile", "1.1 miles"]
 }
 
 test "a phrase with no number has its sign in front" {
-  expect worded("over a year").text(false, 3) == "over a year"
-  expect worded("over a year").text(true, 3) == "-over a year"
-  expect worded(`{n} hours`, "an hour").text(true, 1) == "-an hour"
+  expect worded("over a year").text(false, 3, is_trace: false) == "over a year"
+  expect worded("over a year").text(true, 3, is_trace: false) == "-over a year"
+  expect worded(`{n} hours`, "an hour").text(true, 1, is_trace: false) == "-an hour"
 }
 
 test "numbers that can't be used are flaws" {

@@ -3,7 +3,7 @@ part of rung
 
 // Words a number that's given without its decimal point, so that 12 is 1.2 at a precision of 1.
 // The caller says whether it's a trace, since that depends on the quantity.
-internal fn Rung.text(self, is_negative: Bool, digits: i128, is_trace: Bool = false) -> Text {
+internal fn Rung.text(self, is_negative: Bool, digits: i128, is_trace: Bool) -> Text {
   require 0 <= @precision <= max_precision, digits >= 0
   claim result == @wording(is_negative, digits, is_trace)
 
