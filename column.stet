@@ -40,7 +40,7 @@ data Choice { position: Size, precision: Int, merged: Size } where 0 <= precisio
 // Takes the offer that merges the fewest quantities. `usual` is the position to stay closest to.
 pub fn lay_out(spans: [Span], usual: Size, quantities: [Int], limit: Limit?) -> Column? {
   require usual < spans.size
-  proved require usual < spans.size and every own in spans { is_usable(own) }
+  proved require usual < spans.size and every own in spans { can_make_offers(own) }
   claim (result is none) == every own in spans { not has_offer(own, quantities, limit) }
   claim if result is some(column) {
     0 <= column.rung < spans.size and is_laid_out(column, spans[column.rung], quantities, limit)
@@ -74,7 +74,7 @@ pub fn lay_out(spans: [Span], usual: Size, quantities: [Int], limit: Limit?) -> 
 
 // Returns the least limit that some rung and precision fit, or none if no rung may be used.
 pub fn least_limit(spans: [Span], quantities: [Int], largest: Magnitude) -> Int? {
-  proved require every own in spans { is_usable(own) }
+  proved require every own in spans { can_make_offers(own) }
   claim (result is none) == every own in spans { not may_use(own, quantities) }
   claim if result is some(digits) {
     any own in spans { has_offer(own, quantities, Limit { digits, largest }) }
@@ -103,7 +103,7 @@ pub fn least_limit(spans: [Span], quantities: [Int], largest: Magnitude) -> Int?
 
 // A spilled value can make the rung's own precision the widest, so each one is measured.
 fn least_width(own: Span, largest: Magnitude) -> Int {
-  proved require is_usable(own)
+  proved require can_make_offers(own)
   claim needs(own, largest, result)
   claim any precision in fewest_places(own)..=most_places(own) {
     digit_count(stretched(own, precision), largest) == result
@@ -119,7 +119,9 @@ fn least_width(own: Span, largest: Magnitude) -> Int {
 
 fn choose(spans: [Span], usual: Size, sorted: [Int], limit: Limit?) -> Choice? {
   require usual < spans.size
-  proved require usual < spans.size and sorted.is_sorted() and every own in spans { is_usable(own) }
+  proved require usual < spans.size
+    and sorted.is_sorted()
+    and every own in spans { can_make_offers(own) }
   claim if result is some(choice) { choice.position < spans.size }
   claim if result is some(choice) {
     describes(choice, spans[choice.position], sorted, limit)
@@ -164,7 +166,7 @@ fn choose(spans: [Span], usual: Size, sorted: [Int], limit: Limit?) -> Choice? {
 
 // Returns the precision that merges the fewest quantities on one rung, and among equals the lowest.
 fn best_offer(own: Span, position: Size, sorted: [Int], limit: Limit?) -> Choice? {
-  proved require is_usable(own) and may_use(own, sorted) and sorted.is_sorted()
+  proved require can_make_offers(own) and may_use(own, sorted) and sorted.is_sorted()
   claim (result is none) == not has_offer(own, sorted, limit)
   claim if result is some(choice) { choice.position == position }
   claim if result is some(choice) { describes(choice, own, sorted, limit) }
@@ -206,7 +208,7 @@ fn best_offer(own: Span, position: Size, sorted: [Int], limit: Limit?) -> Choice
 
 // A rung only gives up as many places as it must to fit, and never does so to keep values apart.
 fn lowest_to_try(own: Span, limit: Limit?) -> Int {
-  proved require is_usable(own)
+  proved require can_make_offers(own)
   claim result >= 0
   claim fewest_places(own) <= result <= own.rung.precision
   claim result == fewest_places(own) or is_within(own, result, limit)
@@ -314,7 +316,11 @@ fn merges(whole: Span, sorted: [Int]) -> Size {
   count
 }
 
-pub spec fn is_usable(own: Span) -> Bool { own.is_valid() and own.rung.has_usable_places() }
+// All that a column needs of a span. Each of a Ladder's has this, since its rung is acceptable.
+pub spec fn can_make_offers(own: Span) -> Bool {
+  own.is_valid()
+    and 0 <= own.rung.fewest() <= own.rung.precision <= own.rung.most() <= max_precision
+}
 
 // Whether a rung may be used for all of the quantities.
 pub spec fn may_use(own: Span, quantities: [Int]) -> Bool {
@@ -336,7 +342,7 @@ pub spec fn is_within(own: Span, precision: Int, limit: Limit?) -> Bool {
 // Whether a rung that may be used offers a precision. One below its own is only offered if none
 // above that fits, up to its own.
 pub spec fn offers(own: Span, precision: Int, limit: Limit?) -> Bool {
-  require is_usable(own)
+  require can_make_offers(own)
 
   fewest_places(own) <= precision <= most_places(own)
     and is_within(own, precision, limit)
@@ -345,7 +351,7 @@ pub spec fn offers(own: Span, precision: Int, limit: Limit?) -> Bool {
 
 // Whether a rung may be used, and fits at any of its precisions.
 pub spec fn has_offer(own: Span, quantities: [Int], limit: Limit?) -> Bool {
-  require is_usable(own)
+  require can_make_offers(own)
 
   may_use(own, quantities)
     and any precision in fewest_places(own)..=most_places(own) { is_within(own, precision, limit) }
@@ -353,7 +359,7 @@ pub spec fn has_offer(own: Span, quantities: [Int], limit: Limit?) -> Bool {
 
 // Whether a magnitude has at least so many digits at each of a rung's precisions.
 pub spec fn needs(own: Span, largest: Magnitude, digits: Int) -> Bool {
-  require is_usable(own)
+  require can_make_offers(own)
 
   every precision in fewest_places(own)..=most_places(own) {
     digit_count(stretched(own, precision), largest) >= digits
@@ -369,7 +375,7 @@ pub spec fn separates(whole: Span, quantities: [Int]) -> Bool {
 
 // Whether a rung may be used, and offers a precision that keeps the quantities apart.
 pub spec fn can_separate(own: Span, quantities: [Int], limit: Limit?) -> Bool {
-  require is_usable(own)
+  require can_make_offers(own)
 
   may_use(own, quantities) and any precision in 0..=max_precision {
     offers(own, precision, limit) and separates(stretched(own, precision), quantities)
@@ -377,7 +383,7 @@ pub spec fn can_separate(own: Span, quantities: [Int], limit: Limit?) -> Bool {
 }
 
 pub spec fn is_laid_out(column: Column, own: Span, quantities: [Int], limit: Limit?) -> Bool {
-  require is_usable(own)
+  require can_make_offers(own)
 
   if not (may_use(own, quantities) and offers(own, column.precision, limit)) { return false }
 
@@ -411,7 +417,7 @@ pub spec fn is_best(
   sorted: [Int],
   limit: Limit?,
 ) -> Bool {
-  require every own in spans { is_usable(own) }
+  require every own in spans { can_make_offers(own) }
 
   if not (0 <= at < spans.size and 0 <= precision <= max_precision) { return false }
 
@@ -431,7 +437,7 @@ spec fn beats(
   sorted: [Int],
   limit: Limit?,
 ) -> Bool {
-  require is_usable(own)
+  require can_make_offers(own)
 
   every places in 0..=max_precision {
     if offers(own, places, limit) {
@@ -450,7 +456,7 @@ spec fn is_as_good(choice: Choice, own: Span, places: Int, sorted: [Int]) -> Boo
 }
 
 spec fn describes(choice: Choice, own: Span, sorted: [Int], limit: Limit?) -> Bool {
-  require is_usable(own)
+  require can_make_offers(own)
 
   may_use(own, sorted)
     and offers(own, choice.precision, limit)

@@ -38,22 +38,14 @@ InvalidRung is Shown {
 pub type Ladder { spans: List<Span> } where spans.size > 0
   claim @spans.size > 0 and @spans[@spans.size - 1].last == max_magnitude
   claim is_chain(@spans) and is_rising(@spans)
-  claim every own in @spans {
-    own.rung.has_usable_places() and not own.rung.has_flaw(:digit_in_trace)
-  }
+  claim every own in @spans { own.rung.is_acceptable() }
 
 // The thresholds must rise from 0. Fails if a rung is malformed or could never be used, or if the
 // table would show a larger quantity as a smaller one.
 pub fn Ladder.new(rungs: [Rung]) -> Ladder fails InvalidRung {
   claim if succeeds { result.rungs() == rungs }
   claim if succeeds {
-    every row in rungs {
-      not row.has_flaw(:repeated_number)
-        and not row.has_flaw(:precision_out_of_range)
-        and not row.has_flaw(:places_out_of_range)
-        and not row.has_flaw(:trace_without_number)
-        and not row.has_flaw(:digit_in_trace)
-    }
+    every row in rungs { row.is_acceptable() }
   }
 
   claim if fails refusal { is_justified(refusal, rungs) }
@@ -134,12 +126,7 @@ fn Ladder.position_of(self, magnitude: Magnitude) -> Size {
 fn check_rungs(rungs: [Rung]) fails InvalidRung {
   claim if succeeds { is_checked(rungs) }
   claim if succeeds {
-    every row in rungs {
-      row.has_usable_places()
-        and not row.has_flaw(:repeated_number)
-        and not row.has_flaw(:trace_without_number)
-        and not row.has_flaw(:digit_in_trace)
-    }
+    every row in rungs { row.is_acceptable() }
   }
 
   claim if fails refusal { is_justified(refusal, rungs) }

@@ -30,8 +30,8 @@ internal fn Rung.fewest(self) -> Int { @fewest_places else @precision }
 
 internal fn Rung.most(self) -> Int { @most_places else @precision }
 
-// What arithmetic on a rung relies on. Unlike `has_usable_places`, it still holds at any other
-// precision from 0 to 18.
+// Whether each number is in its own range. Unlike `is_acceptable`, this still holds when a column
+// gives the rung any other precision from 0 to 18.
 internal fn Rung.is_in_range(self) -> Bool {
   @divisor >= 1
     and 0 <= @precision <= max_precision

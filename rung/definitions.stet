@@ -3,9 +3,16 @@ part of rung
 
 // What makes a rung acceptable.
 
-// Whether the places are in range, and the wording is clear at each precision that they allow.
-pub spec fn Rung.has_usable_places(self) -> Bool {
-  0 <= @fewest() <= @precision <= @most() <= max_precision
+// All that's known of a rung that has passed its checks, and so of each rung in a Ladder. Clear
+// wording stands in for the two ambiguous flaws, which `has_flaw` only describes in part.
+pub spec fn Rung.is_acceptable(self) -> Bool {
+  not @has_flaw(:divisor_not_positive)
+    and not @has_flaw(:precision_out_of_range)
+    and not @has_flaw(:places_out_of_range)
+    and not @has_flaw(:repeated_number)
+    and not @has_flaw(:singular_without_number)
+    and not @has_flaw(:trace_without_number)
+    and not @has_flaw(:digit_in_trace)
     and every precision in @fewest()..=@most() { @with_precision(precision).has_clear_wording() }
 }
 

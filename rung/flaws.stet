@@ -22,13 +22,7 @@ pub table Flaw            | explanation: Str {
 // Returns what's wrong with this rung by itself, if anything.
 internal fn Rung.flaw(self) -> Flaw? {
   claim if result is none { @is_in_range() }
-  claim if result is none { @has_usable_places() }
-  claim if result is none {
-    not @has_flaw(:repeated_number)
-      and not @has_flaw(:trace_without_number)
-      and not @has_flaw(:digit_in_trace)
-  }
-
+  claim if result is none { @is_acceptable() }
   claim if result is some(flaw) { @has_flaw(flaw) }
 
   if @divisor < 1 { return :divisor_not_positive }
