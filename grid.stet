@@ -38,8 +38,8 @@ pub fn Grid.round(self, magnitude: Magnitude) -> i128 {
 
 // Returns the least whole number that rounds to `mark` or beyond. For mark 0, it may be negative.
 pub fn Grid.first_reaching(self, mark: i128) -> i128 {
-  require @is_in_range(mark)
-  proved require @is_in_range(mark)
+  require @has_mark(mark)
+  proved require @has_mark(mark)
   claim @reaches(result, mark) and not @reaches(result - 1, mark)
 
   (@boundary(mark) + ticks_per_whole - 1).floor_div(ticks_per_whole)
@@ -55,8 +55,8 @@ pub fn Grid.spill_point(self, threshold: Magnitude) -> i128 {
 
 // Returns the first tick that rounds to `mark`.
 fn Grid.boundary(self, mark: i128) -> i128 {
-  require @is_in_range(mark)
-  proved require @is_in_range(mark)
+  require @has_mark(mark)
+  proved require @has_mark(mark)
 
   takes_tie = @step / 2
   leaves_tie = (@step - 1) / 2
@@ -71,8 +71,8 @@ fn Grid.boundary(self, mark: i128) -> i128 {
   mark * @step - reach
 }
 
-// No magnitude rounds past these marks, or needs the boundary of a later one.
-fn Grid.is_in_range(self, mark: i128) -> Bool {
+// The grid ends where no magnitude rounds to a later mark, or needs the boundary of one.
+fn Grid.has_mark(self, mark: i128) -> Bool {
   0 <= mark <= max_magnitude * ticks_per_whole / @step + 2
 }
 

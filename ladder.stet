@@ -170,7 +170,7 @@ inline fn start_of(rungs: [Rung], position: Size) -> i128 {
 fn is_checked(rungs: [Rung]) -> Bool {
   rungs.size > 0
     and rungs[0].threshold == 0
-    and rungs.all(row => row.is_in_range())
+    and rungs.all(row => row.is_safe_for_arithmetic())
     and rungs[1..].all(row => row.threshold > 0)
 }
 

@@ -32,7 +32,7 @@ internal fn Rung.most(self) -> Int { @most_places else @precision }
 
 // Whether each number is in its own range. Unlike `is_acceptable`, this still holds when a column
 // gives the rung any other precision from 0 to 18.
-internal fn Rung.is_in_range(self) -> Bool {
+internal fn Rung.is_safe_for_arithmetic(self) -> Bool {
   @divisor >= 1
     and 0 <= @precision <= max_precision
     and 0 <= (@fewest_places else 0) <= max_precision

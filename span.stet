@@ -43,7 +43,7 @@ pub data Span {
   spill_point: Magnitude,
   threshold: Magnitude,
   last: Magnitude,
-} where rung.is_in_range() and first <= rung.threshold
+} where rung.is_safe_for_arithmetic() and first <= rung.threshold
 
 pub fn magnitude_of(quantity: Int) -> Magnitude { i128(quantity).abs() }
 
@@ -137,7 +137,7 @@ fn Span.first_counted_as(self, target: i128) -> i128 {
 }
 
 pub spec fn Span.is_valid(self) -> Bool {
-  @rung.has_valid_numbers()
+  @rung.can_round()
     and @grid == @rung.grid()
     and @shows_number == @rung.shows_number()
     and (@shows_number or @rung.trace is none)
@@ -179,7 +179,7 @@ pub spec fn Span.is_alike(self, quantity: Int, other: Int) -> Bool {
 // Whether a label is the right one for a quantity. Claims about a column use this and not `label`,
 // so that they needn't assume that a call returns.
 pub spec fn Span.gives(self, quantity: Int, label: Label) -> Bool {
-  require @rung.has_valid_numbers()
+  require @rung.can_round()
 
   @holds(quantity)
     and label.rung == @position

@@ -9,7 +9,7 @@ spec fn signed(label: Label, value: Int) -> Int {
 
 // Whether a quantity is at least a threshold, either as it is or as a rung would show it.
 spec fn gets_to(threshold: Int, row: Rung, quantity: Int) -> Bool {
-  require row.has_valid_numbers()
+  require row.can_round()
 
   absolute(quantity) >= threshold
     or row.amount(row.rounded(absolute(quantity))) >= threshold * ticks_per_whole
@@ -22,7 +22,7 @@ spec fn belongs_on(ladder: Ladder, at: Int, quantity: Int) -> Bool {
 }
 
 spec fn is_worded_by(label: Label, row: Rung) -> Bool {
-  require row.has_valid_numbers()
+  require row.can_round()
 
   if label.digits is some(digits) {
     label.text == row.wording(label.is_negative, digits, label.is_trace)
@@ -46,7 +46,7 @@ spec fn size_of(amount: Int, is_trace: Bool) -> Int {
 
 // The size that a rung would show a magnitude as.
 spec fn size_on_rung(row: Rung, magnitude: Int) -> Int {
-  require row.has_valid_numbers()
+  require row.can_round()
 
   digits = row.rounded(magnitude)
   size_of(row.amount(digits), row.trace is not none and magnitude != 0 and digits == 0)
@@ -54,7 +54,7 @@ spec fn size_on_rung(row: Rung, magnitude: Int) -> Int {
 
 // A phrase with no number counts as the amount that its rung would have shown.
 spec fn size_of_label(label: Label, row: Rung, quantity: Int) -> Int {
-  require row.has_valid_numbers()
+  require row.can_round()
 
   if label.digits is some(digits) {
     return signed(label, size_of(row.amount(digits), label.is_trace))

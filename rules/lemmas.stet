@@ -41,7 +41,7 @@ proof fn label_has_its_shown_size(ladder: Ladder, quantity: Int) {
 }
 
 proof fn amount_below(row: Rung, digits: Int, threshold: Int) {
-  require row.has_valid_numbers() and row.amount(digits) < threshold * ticks_per_whole
+  require row.can_round() and row.amount(digits) < threshold * ticks_per_whole
   claim digits * row.divisor < threshold * 10.power(row.precision) by { cases row.precision }
 }
 
@@ -226,7 +226,7 @@ proof fn lower_start_steps_backward(before: Span, next: Span) {
 }
 
 proof fn one_quantity_steps_backward(before: Rung, row: Rung, quantity: Int) {
-  require before.has_valid_numbers() and row.has_valid_numbers()
+  require before.can_round() and row.can_round()
   require before.threshold <= quantity < row.threshold
     and not gets_to(row.threshold, before, quantity)
   require size_on_rung(before, quantity) > size_on_rung(row, row.threshold)

@@ -21,15 +21,13 @@ spec fn is_justified(refusal: InvalidRung, rungs: [Rung]) -> Bool {
 }
 
 spec fn is_never_used(row: Rung, next_threshold: Int) -> Bool {
-  row.has_valid_numbers() and gets_to(next_threshold, row, row.threshold)
+  row.can_round() and gets_to(next_threshold, row, row.threshold)
 }
 
 // Whether some quantity stays on the rung before, and shows there as more than this rung's first.
 spec fn steps_backward(before: Rung, row: Rung) -> Bool {
-  before.has_valid_numbers()
-    and row.has_valid_numbers()
-    and any quantity in before.threshold..row.threshold {
-      not gets_to(row.threshold, before, quantity)
-        and size_on_rung(before, quantity) > size_on_rung(row, row.threshold)
-    }
+  before.can_round() and row.can_round() and any quantity in before.threshold..row.threshold {
+    not gets_to(row.threshold, before, quantity)
+      and size_on_rung(before, quantity) > size_on_rung(row, row.threshold)
+  }
 }

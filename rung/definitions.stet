@@ -49,13 +49,12 @@ pub spec fn Rung.has_flaw(self, flaw: Flaw) -> Bool {
 
 // The number that it shows.
 
-pub spec fn Rung.has_valid_numbers(self) -> Bool {
-  @divisor >= 1 and 0 <= @precision <= max_precision
-}
+// Whether the divisor and the precision give a number, whatever else is wrong with the rung.
+pub spec fn Rung.can_round(self) -> Bool { @divisor >= 1 and 0 <= @precision <= max_precision }
 
 // The digits of a magnitude that's divided and rounded as this rung says.
 pub spec fn Rung.rounded(self, magnitude: Int) -> Int {
-  require @has_valid_numbers()
+  require @can_round()
 
   scaled = magnitude * 10.power(@precision)
   whole = scaled / @divisor
@@ -73,7 +72,7 @@ pub spec fn Rung.rounded(self, magnitude: Int) -> Int {
 
 // The amount that some digits stand for on this rung, in ticks.
 pub spec fn Rung.amount(self, digits: Int) -> Int {
-  require @has_valid_numbers()
+  require @can_round()
 
   digits * (@divisor * 10.power(max_precision - @precision))
 }

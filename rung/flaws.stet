@@ -21,7 +21,7 @@ pub table Flaw            | explanation: Str {
 
 // Returns what's wrong with this rung by itself, if anything.
 internal fn Rung.flaw(self) -> Flaw? {
-  claim if result is none { @is_in_range() }
+  claim if result is none { @is_safe_for_arithmetic() }
   claim if result is none { @is_acceptable() }
   claim if result is some(flaw) { @has_flaw(flaw) }
 

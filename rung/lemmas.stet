@@ -2,7 +2,7 @@
 part of rung
 
 pub proof fn grid_rounds_as_specified(rung: Rung, magnitude: Magnitude) {
-  require rung.has_valid_numbers()
+  require rung.can_round()
   claim rung.grid().round(magnitude) == rung.rounded(magnitude)
 
   grid = rung.grid()
@@ -13,7 +13,7 @@ pub proof fn grid_rounds_as_specified(rung: Rung, magnitude: Magnitude) {
 }
 
 pub proof fn wordings_differ(rung: Rung, a_negative: Bool, a: Int, b_negative: Bool, b: Int) {
-  require rung.has_valid_numbers() and rung.has_clear_wording() and a >= 0 and b >= 0
+  require rung.can_round() and rung.has_clear_wording() and a >= 0 and b >= 0
   claim (rung.wording(a_negative, a, false) == rung.wording(b_negative, b, false))
     == (a_negative == b_negative and (a == b or not rung.phrase.contains(`{n}`)))
 
@@ -27,7 +27,7 @@ pub proof fn wordings_differ(rung: Rung, a_negative: Bool, a: Int, b_negative: B
 
 // A trace's text is never that of a number, or of the trace with the other sign.
 pub proof fn trace_differs(rung: Rung, sign: Bool, is_negative: Bool, digits: Int) {
-  require rung.has_valid_numbers() and rung.has_clear_wording() and rung.trace is not none
+  require rung.can_round() and rung.has_clear_wording() and rung.trace is not none
   require digits >= 0
   claim rung.wording(sign, 0, true) != rung.wording(is_negative, digits, false)
   claim rung.wording(sign, 0, true) != rung.wording(not sign, 0, true)
@@ -39,7 +39,7 @@ pub proof fn trace_differs(rung: Rung, sign: Bool, is_negative: Bool, digits: In
 }
 
 pub proof fn larger_has_no_fewer_digits(rung: Rung, low: Int, high: Int) {
-  require rung.has_valid_numbers() and 0 <= low <= high
+  require rung.can_round() and 0 <= low <= high
   claim rung.digit_count(low) <= rung.digit_count(high)
 
   digits_are_whole_and_places(rung, low)   // Both have the same places,
@@ -66,7 +66,7 @@ proof fn slot_reads_back(phrase: [u8], sign: [u8], number: [u8]) {
 
 // If the two texts were the same, the singular would spell that number in the phrase's slot.
 proof fn singular_differs(rung: Rung, sign: Bool, is_negative: Bool, digits: Int) {
-  require rung.has_valid_numbers() and rung.has_clear_wording() and rung.singular is not none
+  require rung.can_round() and rung.has_clear_wording() and rung.singular is not none
   require digits >= 0 and digits != 10.power(rung.precision)
   claim rung.wording(sign, 10.power(rung.precision), false)
     != rung.wording(is_negative, digits, false)
@@ -79,7 +79,7 @@ proof fn singular_differs(rung: Rung, sign: Bool, is_negative: Bool, digits: Int
 }
 
 proof fn digits_are_whole_and_places(rung: Rung, digits: Int) {
-  require rung.has_valid_numbers() and digits >= 0
+  require rung.can_round() and digits >= 0
   claim rung.digit_count(digits)
     == signed_decimal(digits / pow10(rung.precision)).size + rung.precision
 }
