@@ -40,7 +40,7 @@ data Choice { position: Size, precision: Int, merged: Size } where 0 <= precisio
 // Takes the offer that merges the fewest quantities. `usual` is the position to stay closest to.
 pub fn lay_out(spans: [Span], usual: Size, quantities: [Int], limit: Limit?) -> Column? {
   require usual < spans.size
-  proved require usual < spans.size and every own in spans { can_make_offers(own) }
+  proved require every own in spans { can_make_offers(own) }
   claim (result is none) == every own in spans { not has_offer(own, quantities, limit) }
   claim if result is some(column) {
     0 <= column.rung < spans.size and is_laid_out(column, spans[column.rung], quantities, limit)
@@ -119,9 +119,7 @@ fn least_width(own: Span, largest: Magnitude) -> Int {
 
 fn choose(spans: [Span], usual: Size, sorted: [Int], limit: Limit?) -> Choice? {
   require usual < spans.size
-  proved require usual < spans.size
-    and sorted.is_sorted()
-    and every own in spans { can_make_offers(own) }
+  proved require sorted.is_sorted() and every own in spans { can_make_offers(own) }
   claim if result is some(choice) { choice.position < spans.size }
   claim if result is some(choice) {
     describes(choice, spans[choice.position], sorted, limit)
@@ -222,7 +220,7 @@ fn lowest_to_try(own: Span, limit: Limit?) -> Int {
 
 fn fits(own: Span, precision: Int, limit: Limit?) -> Bool {
   require 0 <= precision <= max_precision
-  proved require own.is_valid() and 0 <= precision <= max_precision
+  proved require own.is_valid()
   claim result == is_within(own, precision, limit)
 
   Limit { digits, largest } = limit else return true
@@ -232,7 +230,7 @@ fn fits(own: Span, precision: Int, limit: Limit?) -> Bool {
 // Returns how many digits a magnitude's cell would have.
 fn width(own: Span, precision: Int, magnitude: Magnitude) -> Int {
   require 0 <= precision <= max_precision
-  proved require own.is_valid() and 0 <= precision <= max_precision
+  proved require own.is_valid()
   claim result == digit_count(stretched(own, precision), magnitude)
 
   if not own.shows_number { return 0 }
@@ -260,7 +258,6 @@ fn preference(index: Size, usual: Size) -> Size {
 // isn't "under a minute". Nothing spills into a rung at any precision but its own.
 pub fn stretched(own: Span, precision: Int) -> Span {
   require 0 <= precision <= max_precision
-  proved require own.rung.divisor >= 1 and 0 <= precision <= max_precision
   claim if own.is_valid() { result.is_valid() }
 
   if not own.shows_number { return own }

@@ -39,7 +39,6 @@ pub fn Grid.round(self, magnitude: Magnitude) -> i128 {
 // Returns the least whole number that rounds to `mark` or beyond. For mark 0, it may be negative.
 pub fn Grid.first_reaching(self, mark: i128) -> i128 {
   require @has_mark(mark)
-  proved require @has_mark(mark)
   claim @reaches(result, mark) and not @reaches(result - 1, mark)
 
   (@boundary(mark) + ticks_per_whole - 1).floor_div(ticks_per_whole)
@@ -56,7 +55,6 @@ pub fn Grid.spill_point(self, threshold: Magnitude) -> i128 {
 // Returns the first tick that rounds to `mark`.
 fn Grid.boundary(self, mark: i128) -> i128 {
   require @has_mark(mark)
-  proved require @has_mark(mark)
 
   takes_tie = @step / 2
   leaves_tie = (@step - 1) / 2

@@ -36,7 +36,7 @@ InvalidRung is Shown {
 
 // A table of rungs that has been checked. Its spans are in order, and cover every magnitude.
 pub type Ladder { spans: List<Span> } where spans.size > 0
-  claim @spans.size > 0 and @spans[@spans.size - 1].last == max_magnitude
+  claim @spans[@spans.size - 1].last == max_magnitude
   claim is_chain(@spans) and is_rising(@spans)
   claim every own in @spans { own.rung.is_acceptable() }
 
