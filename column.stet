@@ -35,10 +35,12 @@ NothingFits is Shown {
 // No cell has more digits than that of the largest magnitude, so only that one is measured.
 pub data Limit { digits: Int, largest: Magnitude }
 
+// The `where` repeats a little of `describes`, which a caller's `must not panic` can't use.
 data Choice { position: Size, precision: Int, merged: Size } where 0 <= precision <= max_precision
 
 // Takes the offer that merges the fewest quantities. `usual` is the position to stay closest to.
 pub fn lay_out(spans: [Span], usual: Size, quantities: [Int], limit: Limit?) -> Column? {
+  // This is a plain `require`, since a caller's `must not panic` can't use a proved one.
   require usual < spans.size
   proved require every own in spans { can_make_offers(own) }
   claim (result is none) == every own in spans { not has_offer(own, quantities, limit) }
@@ -118,8 +120,11 @@ fn least_width(own: Span, largest: Magnitude) -> Int {
 }
 
 fn choose(spans: [Span], usual: Size, sorted: [Int], limit: Limit?) -> Choice? {
+  // This is a plain `require`, since a caller's `must not panic` can't use a proved one.
   require usual < spans.size
   proved require sorted.is_sorted() and every own in spans { can_make_offers(own) }
+
+  // This stands alone so that it's short enough for a caller's `must not panic` to use.
   claim if result is some(choice) { choice.position < spans.size }
   claim if result is some(choice) {
     describes(choice, spans[choice.position], sorted, limit)
@@ -134,7 +139,7 @@ fn choose(spans: [Span], usual: Size, sorted: [Int], limit: Limit?) -> Choice? {
 
   var best: Choice? = none
   for attempt in 0..spans.size {
-    // This stands alone so that it's short enough to prove lay_out's index in a caller's build.
+    // This stands alone for a caller's `must not panic`, as the first claim does.
     invariant if best is some(choice) { choice.position < spans.size }
     invariant if best is some(choice) {
       describes(choice, spans[choice.position], sorted, limit)
@@ -207,6 +212,8 @@ fn best_offer(own: Span, position: Size, sorted: [Int], limit: Limit?) -> Choice
 // A rung only gives up as many places as it must to fit, and never does so to keep values apart.
 fn lowest_to_try(own: Span, limit: Limit?) -> Int {
   proved require can_make_offers(own)
+
+  // The second claim implies the first, but a caller's `must not panic` can only use the first.
   claim result >= 0
   claim fewest_places(own) <= result <= own.rung.precision
   claim result == fewest_places(own) or is_within(own, result, limit)
@@ -219,6 +226,7 @@ fn lowest_to_try(own: Span, limit: Limit?) -> Int {
 }
 
 fn fits(own: Span, precision: Int, limit: Limit?) -> Bool {
+  // This is a plain `require`, since a caller's `must not panic` can't use a proved one.
   require 0 <= precision <= max_precision
   proved require own.is_valid()
   claim result == is_within(own, precision, limit)
@@ -229,6 +237,7 @@ fn fits(own: Span, precision: Int, limit: Limit?) -> Bool {
 
 // Returns how many digits a magnitude's cell would have.
 fn width(own: Span, precision: Int, magnitude: Magnitude) -> Int {
+  // This is a plain `require`, since a caller's `must not panic` can't use a proved one.
   require 0 <= precision <= max_precision
   proved require own.is_valid()
   claim result == digit_count(stretched(own, precision), magnitude)

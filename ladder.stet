@@ -5,9 +5,8 @@ pub module
 
 part rules/labels, rules/columns, rules/refusals, rules/definitions, rules/lemmas
 
-// A caller with this line can't use claims to prove our guards, so each one has to follow from a
-// `where`, a `require` or a short claim, or from being inlined. A `proved require` doesn't count,
-// so some conditions are written both ways. test/strict_caller.sh checks this.
+// This has every guard in the package proved, including each plain `require`. A caller with the
+// same line proves them again from fewer facts, which test/strict_caller.sh tries.
 must not panic
 
 import ./column
@@ -34,7 +33,8 @@ InvalidRung is Shown {
   fn text(self) -> Text { "rung {@position}: {@flaw.explanation}" }
 }
 
-// A table of rungs that has been checked. Its spans are in order, and cover every magnitude.
+// A table of rungs that has been checked. Its spans are in order, and cover every magnitude. The
+// size is in a `where`, since a caller's `must not panic` can't get it from a claim.
 pub type Ladder { spans: List<Span> } where spans.size > 0
   claim @spans[@spans.size - 1].last == max_magnitude
   claim is_chain(@spans) and is_rising(@spans)
@@ -141,6 +141,7 @@ fn check_rungs(rungs: [Rung]) fails InvalidRung {
   }
 }
 
+// This is inline so that a caller's `must not panic` sees that `Ladder.new` has checked the rungs.
 inline fn span_at(rungs: [Rung], position: Size) -> Span {
   proved require is_checked(rungs) and position < rungs.size
 
@@ -159,6 +160,7 @@ inline fn span_at(rungs: [Rung], position: Size) -> Span {
 }
 
 // Returns the least magnitude that gets as far as a position, which may be one past the last rung.
+// It's inline so that a caller's `must not panic` sees that the rungs have been checked.
 inline fn start_of(rungs: [Rung], position: Size) -> i128 {
   proved require is_checked(rungs) and position <= rungs.size
 
@@ -167,6 +169,8 @@ inline fn start_of(rungs: [Rung], position: Size) -> i128 {
   rungs[position - 1].grid().spill_point(rungs[position].threshold)
 }
 
+// The part of what `check_rungs` finds that making spans relies on. It's kept short, so that a
+// caller's `must not panic` can use it.
 fn is_checked(rungs: [Rung]) -> Bool {
   rungs.size > 0
     and rungs[0].threshold == 0

@@ -33,7 +33,8 @@ pub fn Label.previous_change(self) -> Int? {
 }
 
 // The magnitudes from `spill_point` up to `threshold` have spilled over from the rung before. A
-// span begins with those, unless it has been stretched for a column.
+// span begins with those, unless it has been stretched for a column. The `where` repeats a little
+// of `is_valid`, which a caller's `must not panic` can't use.
 pub data Span {
   position: Size,
   rung: Rung,
@@ -92,6 +93,7 @@ pub fn Span.range(self, quantity: Int) -> (Int, Int) {
 }
 
 // Does as `range` does, without rounding the quantity again. A phrase with no number needs no mark.
+// It's inline so that a caller's `must not panic` sees where the mark came from.
 inline fn Span.range_at(self, quantity: Int, mark: i128) -> (Int, Int) {
   proved require @is_valid() and @holds(quantity)
   proved require if @shows_number { mark == @mark(magnitude_of(quantity)) }
@@ -111,7 +113,8 @@ inline fn Span.range_at(self, quantity: Int, mark: i128) -> (Int, Int) {
   (Int(if least == 0 { -greatest } else { least }), Int(min(greatest, Int.max_value())))
 }
 
-// Returns the least and the greatest magnitude that have the same label as this one.
+// Returns the least and the greatest magnitude that have the same label as this one. It's inline so
+// that a caller's `must not panic` sees where the mark came from.
 inline fn Span.magnitudes_like(self, magnitude: Magnitude, mark: i128) -> (i128, i128) {
   proved require @is_valid() and @first <= magnitude <= @last
   proved require if @shows_number { mark == @mark(magnitude) }

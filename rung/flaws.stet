@@ -21,6 +21,7 @@ pub table Flaw            | explanation: Str {
 
 // Returns what's wrong with this rung by itself, if anything.
 internal fn Rung.flaw(self) -> Flaw? {
+  // The second claim implies the first, but is too long for a caller's `must not panic` to use.
   claim if result is none { @is_safe_for_arithmetic() }
   claim if result is none { @is_acceptable() }
   claim if result is some(flaw) { @has_flaw(flaw) }
