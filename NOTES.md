@@ -22,8 +22,7 @@ None.
 - Two rungs may give the same text. Each has its own range.
 - The singular also applies at a precision above 0, as in "1.0 mile", but plays no part in a trace.
 - On a rung with a trace wording, 0, the positive traces and the negative traces are three labels with a range each, so a column counts them as kept apart.
-- A rung is refused if it has a singular but no `{n}` in its phrase, or if its singular reads like its phrase with another number.
 - When a singular or a trace wording is compared with the phrase, a number is a plain decimal of any length, or anything else that can be read as a float, such as "+1" or "1e3". "1,000" isn't one, and nor is "1e999", which is too large for a float. A singular may have its own number, as "1" or written to the precision in use. A trace wording may have none, not even 1.
-- If a table has several faults, the earliest rung that's malformed or out of order is named, before any that's `never_used` or `steps_backward`.
+- A table's rungs are checked in order, and every flaw but `never_used` and `steps_backward` is looked for in the whole table before those two are.
 - The message for `places_out_of_range` names both the fewest and the most places.
 - A caller who lists every flaw, or every field of a record, may have to allow for a new one in any later version.

@@ -7,6 +7,6 @@ set -eu
 for first_line in "" "must not panic"; do
   for command in "release" "release --fresh" "prove --thorough"; do
     echo "== stet $command, with the first line '$first_line'"
-    { echo "$first_line"; readme_example; } | in_new_caller $command
+    { echo "$first_line"; readme_block stet; } | in_new_caller $command
   done
 done

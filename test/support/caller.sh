@@ -4,8 +4,9 @@ package=$PWD
 scratch=$(mktemp -d)
 trap 'rm -rf "$scratch"' EXIT
 
-readme_example() {
-  awk '/^```/ { inside = ($0 == "```stet"); next } inside' "$package/README.md"
+# Prints the README's block in a language, which is stet for the example and text for its output.
+readme_block() {
+  awk -v fence='```'"$1" '/^```/ { inside = ($0 == fence); next } inside' "$package/README.md"
 }
 
 # Runs stet with the given arguments in a new program, whose source comes from standard input. As on
