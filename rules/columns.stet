@@ -181,8 +181,6 @@ pub proof fn trace_replaces_a_false_zero_in_a_column(
   spec label = laid_out.labels[at]
 
   claim label.is_trace == is_false_zero(label, ladder.rungs()[laid_out.rung], quantities[at])
-
-  prove span_of(ladder, laid_out).gives(quantities[at], label)
 }
 
 pub proof fn only_zero_reads_as_zero_in_a_column(

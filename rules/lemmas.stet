@@ -222,13 +222,4 @@ proof fn lower_start_steps_backward(before: Span, next: Span) {
   spills_from_spill_point(before.grid, next.threshold, before.last)
   shown_size_as_specified(before, before.last)
   shown_size_as_specified(next, next.first)
-  one_quantity_steps_backward(before.rung, next.rung, before.last)
-}
-
-proof fn one_quantity_steps_backward(before: Rung, row: Rung, quantity: Int) {
-  require before.can_round() and row.can_round()
-  require before.threshold <= quantity < row.threshold
-    and not gets_to(row.threshold, before, quantity)
-  require size_on_rung(before, quantity) > size_on_rung(row, row.threshold)
-  claim steps_backward(before, row)
 }
